@@ -1,0 +1,3 @@
+# Solar Well For Herds
+
+A UDP server that plays the controller of a solar pump on a slow well.

@@ -1,0 +1,34 @@
+// The controller of a solar pump on a slow well. README.md lists the messages that it answers.
+import cli
+import io
+import net
+import serving
+import system
+import tasks
+import server/saved_state
+import ./state { database }
+import ./talk
+
+// Simulates a solar well, and answers herders' messages over UDP.
+data Options is cli.Cli {
+  listen: net.Address,  // where messages arrive
+  data: cli.File?,      // the folder that holds the saved state (data by default)
+}
+
+fn run(options: Options) -> u8 {
+  _serving = serving.begin()
+  socket = net.listen_udp(options.listen.host, options.listen.port)
+  Console.line("listening on {options.listen}")
+  was_told_to_stop =
+    tasks.cancel_when(() => talk.serve(socket), () => { _ = Signal.wait_for_term() })
+  if was_told_to_stop { 0 } else { io.report(1, "solar-well: the socket failed") }
+}
+
+// The exit code is 2 for a bad option, 3 if the data is in use, 4 if it's damaged, and 1 for any
+// other failure.
+fn main() -> u8 {
+  system.private_file_modes()
+  options = cli.read<Options>("solar-well")
+  folder: Path = options.data?.path() else "data"
+  with saved_state.Store = database.open_in(folder) { database.upkeep().run(() => run(options)) }
+}

@@ -1,0 +1,33 @@
+// The wording of each reply. None begins with a verb, so two servers can't keep answering each
+// other.
+import ./herds { Refusal, max_liters }
+import ./protocol { Order, Unreadable }
+import ./state { Outcome }
+
+pub fn unreadable(problem: Unreadable) -> Text? {
+  match problem {
+    :not_a_request => none
+    :usage(verb) => "NO write it like: {verb.usage}"
+    :bad_name => "NO a name is one short word of letters, digits and -"
+    :liters_out_of_range => "NO a herd takes 1 to {max_liters}L"
+  }
+}
+
+table explain(refusal: Refusal) -> Str {
+  :already_announced => "your herd is already in line"
+  :line_full         => "too many herds are in line"
+}
+
+pub fn order(order: Order, outcome: Outcome) -> Text {
+  subject = "{order.name} #{order.number}"
+  match outcome {
+    :accepted => "OK {subject}"
+    :already_accepted => "SEEN {subject}"
+    :refused(reason) => "NO {subject} {explain(reason)}; use a new number next"
+    :number_used => "NO {subject} was another message; use a new number next"
+  }
+}
+
+pub fn unconfirmed(order: Order) -> Text {
+  "RETRY {order.name} #{order.number} may not be saved; send the same message again"
+}
