@@ -6,21 +6,29 @@ import serving
 import system
 import tasks
 import server/saved_state
+import ./calendar { Speed }
+import ./controller { Controller }
 import ./state { database }
 import ./talk
+import ./waterworks { Recovery }
 
 // Simulates a solar well, and answers herders' messages over UDP.
 data Options is cli.Cli {
-  listen: net.Address,  // where messages arrive
-  data: cli.File?,      // the folder that holds the saved state (data by default)
+  listen: net.Address,       // where messages arrive
+  data: cli.File?,           // the folder that holds the saved state (data by default)
+  speed: Speed = 1,          // simulated minutes in each real one
+  recovery: Recovery = 200,  // liters an hour that seep into the well when it's low
 }
 
 fn run(options: Options) -> u8 {
+  controller = Controller.start(options.speed, options.recovery)
   _serving = serving.begin()
   socket = net.listen_udp(options.listen.host, options.listen.port)
   Console.line("listening on {options.listen}")
-  was_told_to_stop =
-    tasks.cancel_when(() => talk.serve(socket), () => { _ = Signal.wait_for_term() })
+  was_told_to_stop = tasks.cancel_when(
+    () => talk.serve(socket, controller),
+    () => tasks.cancel_when(() => controller.keep_time(), () => { _ = Signal.wait_for_term() }),
+  )
   if was_told_to_stop { 0 } else { io.report(1, "solar-well: the socket failed") }
 }
 

@@ -5,6 +5,7 @@ import ./herds { Liters, Name }
 
 pub table Verb | usage: Str {
   herd         | "HERD name #1 120 sheep 8 horses"
+  status       | "STATUS"
 }
 
 pub type Action = announce(need: Liters)
@@ -12,7 +13,7 @@ pub type Action = announce(need: Liters)
 // A message that changes something. Its sender numbers it, so that a repeat can be recognized.
 pub data Order { name: Name, number: Int, action: Action }
 
-pub type Request = order(Order)
+pub type Request = order(Order) | status
 
 pub type Unreadable = not_a_request | usage(Verb) | bad_name | liters_out_of_range
 
@@ -28,6 +29,7 @@ fn parse_arguments(verb: Verb, words: [Str]) -> Request? fails Unreadable {
   match (verb, words) {
     (:herd, [name, number, _, _, ..]) =>
       parse_order(name, number, :announce(try parse_need(words[2..])))
+    (:status, []) => :status
     else => none
   }
 }

@@ -1,8 +1,12 @@
 // The wording of each reply. None begins with a verb, so two servers can't keep answering each
 // other.
+import ./calendar
 import ./herds { Refusal, max_liters }
 import ./protocol { Order, Unreadable }
 import ./state { Outcome }
+import ./station { Station }
+import ./sun
+import ./waterworks { Pump, centimeter, liter }
 
 pub fn unreadable(problem: Unreadable) -> Text? {
   match problem {
@@ -30,4 +34,24 @@ pub fn order(order: Order, outcome: Outcome) -> Text {
 
 pub fn unconfirmed(order: Order) -> Text {
   "RETRY {order.name} #{order.number} may not be saved; send the same message again"
+}
+
+table describe(pump: Pump) -> Str {
+  :running    => "on"
+  :recovering => "waiting for the well"
+  :tank_full  => "off (tank full)"
+  :no_sun     => "off (no sun)"
+}
+
+pub fn status(station: Station) -> Text {
+  works = station.works
+  sunshine = sun.shine(station.now, sun.sky(station.now))
+  parts = [
+    "sun {sunshine}%",
+    "pump {describe(works.pump(sunshine))}",
+    "well {works.well / centimeter}cm",
+    "tank {works.tank / liter}L",
+    "trough {works.trough / liter}L",
+  ]
+  "OK {calendar.format(station.now)} {parts.join(", ")}"
 }

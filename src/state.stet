@@ -1,15 +1,19 @@
 // What's saved, and the one place where orders are carried out.
 import server/saved_state
 import server/store
+import ./calendar { Minute }
 import ./herds { Line, Name, Refusal }
 import ./protocol { Action, Order }
+import ./station { Station }
+import ./waterworks { Recovery }
 
 // What an order asked for, and how it was answered. A refusal is kept too, or a late copy of an
 // order could be carried out after its sender was told that it wouldn't be.
 data Receipt { action: Action, refusal: Refusal? }
 
 pub type State {
-  pub readonly line: Line = Line(),
+  pub readonly is_installed: Bool = false,
+  pub readonly station: Station = Station(0),
   receipts: store.Table<(Name, Int), Receipt> = store.Table(),
 }
 
@@ -25,6 +29,16 @@ pub State is saved_state.Stored {
   }
 }
 
+// On the first run, the station's history begins now.
+pub fn State.install(edit self, now: Minute) {
+  @station = Station(now)
+  @is_installed = true
+}
+
+pub fn State.run_until(edit self, end: Minute, recovery: Recovery) {
+  @station.run_until(end, recovery)
+}
+
 pub type Outcome = accepted | refused(Refusal) | already_accepted | number_used
 
 pub fn State.submit(edit self, order: Order) -> Outcome {
@@ -32,14 +46,14 @@ pub fn State.submit(edit self, order: Order) -> Outcome {
 
   // **Only once.** Every order leaves a receipt, and one that has a receipt changes nothing.
   claim @receipts.has((order.name, order.number))
-  claim if was_seen { @line == old @line and result is not :accepted }
+  claim if was_seen { @station == old @station and result is not :accepted }
 
   if @receipts.get((order.name, order.number)) is some(receipt) {
     if receipt.action != order.action { return :number_used }
     return if receipt.refusal is some(reason) { :refused(reason) } else { :already_accepted }
   }
 
-  refusal = carry_out(edit @line, order)
+  refusal = carry_out(edit @station.line, order)
   @receipts.insert((order.name, order.number), Receipt { action: order.action, refusal })
   if refusal is some(reason) { :refused(reason) } else { :accepted }
 }

@@ -1,10 +1,9 @@
 // Answers each datagram with at most one. An order is answered only once it's on disk.
 import net
 import tasks
-import server/rules
+import ./controller { Controller }
 import ./protocol { Order }
 import ./replies
-import ./state { database }
 
 // The size of a text message. A longer datagram is dropped.
 pub const max_message_size = 160
@@ -12,13 +11,13 @@ pub const max_message_size = 160
 data Datagram { sender: net.Peer, bytes: List<u8> }
 
 // Returns true if it was canceled, and false if the socket failed.
-pub fn serve(socket: net.Socket) -> Bool {
+pub fn serve(socket: net.Socket, controller: Controller) -> Bool {
   tasks.workers<Datagram>(
     limits: tasks.request_limits,
     () => next_datagram(socket),
     datagram => {
       // If the reply is lost, the caller asks again.
-      if respond(datagram.bytes) is some(reply) {
+      if respond(controller, datagram.bytes) is some(reply) {
         _ = Udp.reply(socket, datagram.sender, "{reply}\n")
       }
     },
@@ -35,15 +34,16 @@ fn next_datagram(socket: net.Socket) -> tasks.Next<Datagram> {
   }
 }
 
-fn respond(message: [u8]) -> Text? {
+fn respond(controller: Controller, message: [u8]) -> Text? {
   request = protocol.parse(message) catch problem { return replies.unreadable(problem) }
   match request {
-    :order(order) => submit(order)
+    :order(order) => submit(controller, order)
+    :status => replies.status(controller.look())
   }
 }
 
-fn submit(order: Order) -> Text {
-  outcome = database.change(rules.no_caller(), (state, _) => state.submit(order)) catch e {
+fn submit(controller: Controller, order: Order) -> Text {
+  outcome = controller.submit(order) catch e {
     Log.line("can't save an order: {e}")
     return replies.unconfirmed(order)
   }

@@ -1,0 +1,41 @@
+// The whole watering place, simulated a minute at a time.
+import bytes { Bytes }
+import ./calendar { Minute, day, hour }
+import ./herds { Line }
+import ./sun { Sky }
+import ./waterworks { Recovery, Waterworks, liter }
+
+// The household fetches its water three times a day.
+const household_times = [7 * hour, 13 * hour, 19 * hour]
+const household_draw = 40 * liter
+
+pub type Station {
+  pub readonly now: Minute,
+  pub readonly works: Waterworks = Waterworks(),
+  pub line: Line = Line(),
+}
+
+pub Station is Bytes
+
+pub fn Station.new(now: Minute) -> Station { Station { now } }
+
+// The water that entered and left the station in one minute, in milliliters.
+pub data Flows { seeped: Int, household: Int }
+
+pub fn Station.step(edit self, sky: Sky, recovery: Recovery) -> Flows {
+  // **Conservation.** No water appears or vanishes.
+  claim @works.total() == old @works.total() + result.seeped - result.household
+  claim @now == old @now + 1
+
+  seeped = @works.seep(recovery)
+  _ = @works.run_pump(sun.shine(@now, sky))
+  is_fetching = household_times.has(@now.floor_mod(day))
+  household = if is_fetching { @works.draw_for_household(household_draw) } else { 0 }
+  @now += 1
+  Flows { seeped, household }
+}
+
+// Runs under the real weather and the well's true recovery. Time never goes back.
+pub fn Station.run_until(edit self, end: Minute, recovery: Recovery) {
+  while @now < end { _ = @step(sun.sky(@now), recovery) }
+}

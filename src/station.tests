@@ -1,0 +1,20 @@
+test "the tank fills by day, and the well recovers by night" {
+  var station = Station(0)
+  station.run_until(6 * hour, 200)
+  expect station.works == Waterworks()
+
+  station.run_until(20 * hour, 200)
+  at_dusk = station.works
+  expect at_dusk.tank >= waterworks.tank_capacity - household_draw
+
+  station.run_until(day + 6 * hour, 200)
+  expect station.works.tank == at_dusk.tank
+  expect at_dusk.well < station.works.well < waterworks.rest_level
+}
+
+test "a well that never refills lasts the household until its water is used up" {
+  var station = Station(0)
+  station.run_until(40 * day, 0)
+  expect station.works.tank == (2500 + 2400 - 40 * 120) * liter
+  expect station.works.well == waterworks.stop_level
+}
