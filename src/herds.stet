@@ -1,28 +1,78 @@
 // The herds that have been announced, in the order that they get their turn at the trough.
 import bytes { Bytes }
+import ./calendar { Minute }
+import ./waterworks { Waterworks, liter }
 
 // These quotas are far more than one well can serve.
 pub const max_herds = 200
 pub const max_liters = 20_000
 
+// What the animals that fit around the trough drink in a minute.
+const drinking_flow = 30 * liter
+
 pub type Name = Text where 1 <= it.size <= 32
 pub type Liters = Int where 1 <= it <= max_liters
 
-pub type Refusal = already_announced | line_full
+pub type Refusal = already_announced | line_full | no_herd | more_than_needed
 
-pub type Herd { pub readonly name: Name, pub readonly need: Liters }
+// Amounts are in milliliters.
+pub type Herd {
+  pub readonly name: Name,
+  pub readonly arrives: Minute,
+  pub readonly need: Int,
+  pub readonly ordered: Int = 0,
+  pub readonly drunk: Int = 0,
+}
+  // **No more than ordered.** A herd drinks only what was ordered for it.
+  claim 0 <= @drunk <= @ordered <= @need <= max_liters * liter
 
 pub type Line { pub readonly herds: List<Herd> = [] }
 
 pub Herd is Bytes
 pub Line is Bytes
 
+pub fn Herd.is_watered(self) -> Bool { @drunk == @need }
+
+// The water that this herd is waiting at the trough for.
+fn Herd.due(self, now: Minute) -> Int {
+  if now < @arrives { 0 } else { @ordered - @drunk }
+}
+
 pub fn Line.new() -> Line { Line {} }
 
-pub fn Line.herd(self, name: Str) -> Herd? { @herds.first_where(herd => herd.name == name) }
+pub fn Line.herd(self, name: Str) -> read Herd? { @herds.first_where(herd => herd.name == name) }
 
-pub fn Line.announce(edit self, name: Name, need: Liters) fails Refusal {
-  if @herd(name) is not none { fail :already_announced }
-  if @herds.size >= max_herds { fail :line_full }
-  @herds.push(Herd { name, need })
+pub spec fn Line.total_ordered(self) -> Int { @herds.sum(herd => herd.ordered) }
+pub spec fn Line.total_drunk(self) -> Int { @herds.sum(herd => herd.drunk) }
+
+// A herd that has been watered may come again, and then joins the end of the line.
+pub fn Line.announce(edit self, name: Name, need: Liters, arrives: Minute) fails Refusal {
+  if @herd(name) is some(herd) and not herd.is_watered() { fail :already_announced }
+  if @herds.count(herd => herd.name != name) >= max_herds { fail :line_full }
+  @herds.retain(herd => herd.name != name)
+  @herds.push(Herd { name, arrives, need: need * liter })
+}
+
+pub fn Line.order_fill(edit self, name: Name, liters: Liters) fails Refusal {
+  claim if succeeds { @total_ordered() == old @total_ordered() + liters * liter }
+  claim if fails { self == old self }
+  claim every herd in old @herds { herd.name == name or @herds.has(herd) }
+
+  edit herd = @herds.first_where(each => each.name == name) else fail :no_herd
+  if liters * liter > herd.need - herd.ordered { fail :more_than_needed }
+  herd.ordered += liters * liter
+}
+
+// Runs the trough for a minute, in which the first herd that has water due drinks. The trough is
+// filled only as far as the orders of the herds that are here.
+pub fn Line.water(edit self, edit works: Waterworks, now: Minute) {
+  claim works.total() + @total_drunk() == old works.total() + old @total_drunk()
+  claim @total_ordered() == old @total_ordered()
+
+  // **Only on order.** The tank sends nothing that the orders don't call for.
+  claim if works.tank < old works.tank { works.trough + @total_drunk() <= @total_ordered() }
+
+  turn = @herds.find_where(herd => herd.due(now) > 0) else return
+  _ = works.fill_trough(max(@herds.sum(herd => herd.due(now)) - works.trough, 0))
+  @herds[turn].drunk += works.drink(min(@herds[turn].due(now), drinking_flow))
 }

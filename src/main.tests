@@ -1,6 +1,8 @@
 // These tests run the real main on a simulated network, disk and clock.
+import tasks
 import server/scenarios {
-  checkpoint, move_clock, power_loss, send_sigterm, start, udp_connect_to, wait, write_bytes,
+  checkpoint, move_clock, power_loss, send_sigterm, set_disk_fault, start, udp_connect_to, wait,
+  write_bytes,
 }
 
 with scenarios
@@ -25,10 +27,10 @@ fn send(message: Str, phone: Str = "phone") -> Text {
 
 test "a herd is announced once, and is remembered after a power cut" {
   with_server(() => {
-    expect send("HERD bat #1 100 sheep") == "OK bat #1"
+    expect send("HERD bat #1 100 sheep").starts_with("OK bat #1 need 500L")
     power_loss()
     start([])
-    expect send("HERD bat #1 100 sheep") == "SEEN bat #1"
+    expect send("HERD bat #1 100 sheep").starts_with("SEEN bat #1 need 500L")
     expect send("HERD bat #1 9 goats") == "NO bat #1 was another message; use a new number next"
     expect send("HERD bat #2 9 goats")
       == "NO bat #2 your herd is already in line; use a new number next"
@@ -77,5 +79,80 @@ test "a well that ran ahead of real time resumes where it was saved" {
     power_loss()
     start([])
     expect send("STATUS").starts_with("OK Tue 06:00")
+  })
+}
+
+// Before dawn the pump is off, so the tank shows exactly what has been sent to the trough.
+fn expect_delivered(liters: Int) {
+  expect send("WHEN bat").contains("ordered {liters}L, drunk {liters}L")
+  expect send("STATUS").contains("tank {2500 - liters}L, trough 0L")
+}
+
+test "copies of a fill that arrive together deliver it once" {
+  with_server(speed: "60", () => {
+    _ = send("HERD bat #1 100 sheep")
+    replies = simulate(only: [], () => tasks.map_index(3, i => send("FILL bat #2 90", "phone-{i}")))
+    expect replies.count(reply => reply.starts_with("OK bat #2")) == 1
+    expect replies.count(reply => reply.starts_with("SEEN bat #2")) == 2
+    wait(15s)
+    expect_delivered(90)
+  })
+}
+
+test "different fills that arrive together can't add up to more than the herd needs" {
+  with_server(speed: "60", () => {
+    _ = send("HERD bat #1 40 sheep")
+    replies =
+      simulate(only: [], () => tasks.map_index(3, i => send("FILL bat #{i + 2} 90", "phone-{i}")))
+    expect replies.count(reply => reply.starts_with("OK")) == 2
+    wait(15s)
+    expect_delivered(180)
+  })
+}
+
+test "whatever fails, a confirmed fill is kept, and a repeated one is delivered once" {
+  with_server(() => {
+    _ = send("HERD bat #1 100 sheep")
+    first = simulate(() => send("FILL bat #2 90"))
+    second = send("FILL bat #2 90", "another phone")
+    expect second.starts_with("SEEN") or (second.starts_with("OK") and not first.starts_with("OK"))
+
+    power_loss()
+    move_clock(15m)
+    start([])
+    expect send("FILL bat #2 90").starts_with("SEEN")
+    expect_delivered(90)
+  })
+}
+
+test "with a full disk, orders wait and questions are still answered" {
+  with_server(() => {
+    _ = send("HERD bat #1 100 sheep")
+    set_disk_fault(:full)
+    expect send("FILL bat #2 90") == "RETRY bat #2 may not be saved; send the same message again"
+    expect_delivered(0)
+
+    set_disk_fault(:ok)
+    expect send("FILL bat #2 90").starts_with("OK")
+  })
+}
+
+test "a late copy of a refused fill is still refused" {
+  with_server(() => {
+    refusal = "NO bat #2 announce your herd first; use a new number next"
+    expect send("FILL bat #2 90") == refusal
+    _ = send("HERD bat #1 100 sheep")
+    expect send("FILL bat #2 90") == refusal
+    expect_delivered(0)
+  })
+}
+
+test "fills may arrive out of order, and each caller has their own numbers" {
+  with_server(() => {
+    for name in ["bat", "tuya"] {
+      _ = send("HERD {name} #1 100 sheep")
+      expect send("FILL {name} #3 30").starts_with("OK {name} #3 need 500L, ordered 30L")
+      expect send("FILL {name} #2 20").starts_with("OK {name} #2 need 500L, ordered 50L")
+    }
   })
 }

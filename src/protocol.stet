@@ -1,21 +1,29 @@
 // Reads a datagram as a request. README.md lists the messages.
 import unicode
 import ./animals
+import ./calendar { hour }
 import ./herds { Liters, Name }
 
 pub table Verb | usage: Str {
-  herd         | "HERD name #1 120 sheep 8 horses"
+  herd         | "HERD name #1 120 sheep 8 horses in 3h"
+  fill         | "FILL name #2 500L"
+  when         | "WHEN name"
   status       | "STATUS"
 }
 
-pub type Action = announce(need: Liters)
+pub const max_journey = 48 * hour
+
+// The minutes until a herd arrives.
+pub type Journey = Int where 0 <= it <= max_journey
+
+pub type Action = announce(need: Liters, journey: Journey) | fill(Liters)
 
 // A message that changes something. Its sender numbers it, so that a repeat can be recognized.
 pub data Order { name: Name, number: Int, action: Action }
 
-pub type Request = order(Order) | status
+pub type Request = order(Order) | when(Name) | status
 
-pub type Unreadable = not_a_request | usage(Verb) | bad_name | liters_out_of_range
+pub type Unreadable = not_a_request | usage(Verb) | bad_name | liters_out_of_range | too_far
 
 pub fn parse(datagram: [u8]) -> Request fails Unreadable {
   text = unicode.name_key(datagram.utf8() else fail :not_a_request)
@@ -27,8 +35,16 @@ pub fn parse(datagram: [u8]) -> Request fails Unreadable {
 // Returns none if the words don't have the shape that the verb takes.
 fn parse_arguments(verb: Verb, words: [Str]) -> Request? fails Unreadable {
   match (verb, words) {
-    (:herd, [name, number, _, _, ..]) =>
-      parse_order(name, number, :announce(try parse_need(words[2..])))
+    (:herd, [name, number, _, _, ..]) => {
+      (counts, journey) = try split_journey(words[2..])
+      parse_order(name, number, :announce(try parse_need(counts), journey))
+    }
+    (:fill, [name, number, amount]) => {
+      liters =
+        Liters.of(try amount.trim_suffix("l").parse_digits(10)) else fail :liters_out_of_range
+      parse_order(name, number, :fill(liters))
+    }
+    (:when, [name]) => :when(parse_name(name))
     (:status, []) => :status
     else => none
   }
@@ -53,4 +69,16 @@ fn parse_need(words: [Str]) -> Liters? fails Unreadable {
   }
 
   Liters.of(total) else fail :liters_out_of_range
+}
+
+// Takes an optional "in 3h" or "in 90m" off the end of the words.
+fn split_journey(words: [Str]) -> ([Str], Journey)? fails Unreadable {
+  ["in", time] = words.last_items(2) else return (words, 0)
+  minutes: i128 = if time.strip_suffix("h") is some(hours) {
+    i128(try hours.parse_digits(10)) * hour
+  } else {
+    try (try time.strip_suffix("m")).parse_digits(10)
+  }
+
+  (words[..words.size - 2], Journey.of(minutes) else fail :too_far)
 }

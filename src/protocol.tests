@@ -3,16 +3,16 @@ fn order(name: Name, number: Int, action: Action) -> Request {
 }
 
 test "a herd's need is the sum of its animals' needs" {
-  expect parse("HERD bat #1 120 sheep 8 horses") == order("bat", 1, :announce(880))
-  expect parse("HERD bat #2 1 goat 1 cow 1 camel") == order("bat", 2, :announce(94))
-  expect parse("HERD bat #3 4000 sheep") == order("bat", 3, :announce(20_000))
+  expect parse("HERD bat #1 120 sheep 8 horses") == order("bat", 1, :announce(880, 0))
+  expect parse("HERD bat #2 1 goat 1 cow 1 camel") == order("bat", 2, :announce(94, 0))
+  expect parse("HERD bat #3 4000 sheep") == order("bat", 3, :announce(20_000, 0))
   expect parse(
     "HERD bat #1 {each("0", "4001", "9223372036854775807")} sheep"
   ) fails :liters_out_of_range
 }
 
 test "case, spacing and leading zeros don't make a different message" {
-  expect parse(" herd  ӨЛЗИЙ #007 1 Sheep\r\n") == order("өлзий", 7, :announce(5))
+  expect parse(" herd  ӨЛЗИЙ #007 1 Sheep\r\n") == order("өлзий", 7, :announce(5, 0))
 }
 
 test "a malformed herd is refused" {
@@ -31,3 +31,16 @@ test "a malformed herd is refused" {
 expect parse("HERD {each("a/b", "a".repeat(33))} #1 5 sheep") fails :bad_name
 expect parse(each("", "hello", "OK herd")) fails :not_a_request
 expect parse([0xff]) fails :not_a_request
+
+test "a herd may be up to two days away" {
+  expect parse("HERD bat #1 2 cows in 90m") == order("bat", 1, :announce(60, 90))
+  expect parse("HERD bat #1 2 cows in 48h") == order("bat", 1, :announce(60, 2880))
+  expect parse("HERD bat #1 2 cows in {each("2881m", "9223372036854775807h")}") fails :too_far
+  expect parse("HERD bat #1 2 cows in {each("", "3", "h", "-1h")}") fails :usage(:herd)
+}
+
+test "a fill is a whole number of liters" {
+  expect parse("FILL bat #2 {each("500", "500L")}") == order("bat", 2, :fill(500))
+  expect parse("FILL bat #2 {each("0", "20001")}") fails :liters_out_of_range
+  expect parse("FILL bat #2 {each("", "-5", "1.5", "L", "5 6")}") fails :usage(:fill)
+}

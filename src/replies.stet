@@ -1,7 +1,7 @@
 // The wording of each reply. None begins with a verb, so two servers can't keep answering each
 // other.
 import ./calendar
-import ./herds { Refusal, max_liters }
+import ./herds { Name, Refusal, max_liters }
 import ./protocol { Order, Unreadable }
 import ./state { Outcome }
 import ./station { Station }
@@ -14,19 +14,29 @@ pub fn unreadable(problem: Unreadable) -> Text? {
     :usage(verb) => "NO write it like: {verb.usage}"
     :bad_name => "NO a name is one short word of letters, digits and -"
     :liters_out_of_range => "NO a herd takes 1 to {max_liters}L"
+    :too_far => "NO ask at most {protocol.max_journey / calendar.hour}h ahead"
   }
 }
 
 table explain(refusal: Refusal) -> Str {
   :already_announced => "your herd is already in line"
   :line_full         => "too many herds are in line"
+  :no_herd           => "announce your herd first"
+  :more_than_needed  => "that's more than your herd still needs"
 }
 
-pub fn order(order: Order, outcome: Outcome) -> Text {
+fn progress(station: Station, name: Name) -> Text {
+  herd = station.line.herd(name) else return "not in line"
+  "need {herd.need / liter}L, ordered {herd.ordered / liter}L, drunk {herd.drunk / liter}L"
+}
+
+pub fn when(station: Station, name: Name) -> Text { "OK {name} {progress(station, name)}" }
+
+pub fn order(station: Station, order: Order, outcome: Outcome) -> Text {
   subject = "{order.name} #{order.number}"
   match outcome {
-    :accepted => "OK {subject}"
-    :already_accepted => "SEEN {subject}"
+    :accepted => "OK {subject} {progress(station, order.name)}"
+    :already_accepted => "SEEN {subject} {progress(station, order.name)}"
     :refused(reason) => "NO {subject} {explain(reason)}; use a new number next"
     :number_used => "NO {subject} was another message; use a new number next"
   }

@@ -53,15 +53,16 @@ pub fn State.submit(edit self, order: Order) -> Outcome {
     return if receipt.refusal is some(reason) { :refused(reason) } else { :already_accepted }
   }
 
-  refusal = carry_out(edit @station.line, order)
+  refusal = carry_out(edit @station.line, order, @station.now)
   @receipts.insert((order.name, order.number), Receipt { action: order.action, refusal })
   if refusal is some(reason) { :refused(reason) } else { :accepted }
 }
 
-fn carry_out(edit line: Line, order: Order) -> Refusal? {
+fn carry_out(edit line: Line, order: Order, now: Minute) -> Refusal? {
   {
     match order.action {
-      :announce(need) => line.announce(order.name, need)
+      :announce(need, journey) => line.announce(order.name, need, now + journey)
+      :fill(liters) => line.order_fill(order.name, liters)
     }
   } catch reason {
     return reason

@@ -19,18 +19,22 @@ pub Station is Bytes
 
 pub fn Station.new(now: Minute) -> Station { Station { now } }
 
-// The water that entered and left the station in one minute, in milliliters.
+// All the water that's in the station or in the animals.
+spec fn Station.total(self) -> Int { @works.total() + @line.total_drunk() }
+
+// What the ground gave and the household took in one minute, in milliliters.
 pub data Flows { seeped: Int, household: Int }
 
 pub fn Station.step(edit self, sky: Sky, recovery: Recovery) -> Flows {
   // **Conservation.** No water appears or vanishes.
-  claim @works.total() == old @works.total() + result.seeped - result.household
+  claim @total() == old @total() + result.seeped - result.household
   claim @now == old @now + 1
 
   seeped = @works.seep(recovery)
   _ = @works.run_pump(sun.shine(@now, sky))
   is_fetching = household_times.has(@now.floor_mod(day))
   household = if is_fetching { @works.draw_for_household(household_draw) } else { 0 }
+  @line.water(edit @works, @now)
   @now += 1
   Flows { seeped, household }
 }

@@ -38,6 +38,7 @@ fn respond(controller: Controller, message: [u8]) -> Text? {
   request = protocol.parse(message) catch problem { return replies.unreadable(problem) }
   match request {
     :order(order) => submit(controller, order)
+    :when(name) => replies.when(controller.look(), name)
     :status => replies.status(controller.look())
   }
 }
@@ -48,5 +49,5 @@ fn submit(controller: Controller, order: Order) -> Text {
     return replies.unconfirmed(order)
   }
 
-  replies.order(order, outcome)
+  replies.order(controller.look(), order, outcome)
 }
