@@ -1,6 +1,6 @@
 // The herds that have been announced, in the order that they get their turn at the trough.
 import bytes { Bytes }
-import ./calendar { Minute }
+import ./calendar { Minute, day }
 import ./waterworks { Waterworks, liter }
 
 // These quotas are far more than one well can serve.
@@ -22,11 +22,14 @@ pub type Herd {
   pub readonly need: Int,
   pub readonly ordered: Int = 0,
   pub readonly drunk: Int = 0,
+  idle_since: Minute,  // when it arrived, or last drank
 }
   // **No more than ordered.** A herd drinks only what was ordered for it.
   claim 0 <= @drunk <= @ordered <= @need <= max_liters * liter
 
 pub type Line { pub readonly herds: List<Herd> = [] }
+  // No name is in line twice.
+  claim every herd in @herds { @herds.count(other => other.name == herd.name) == 1 }
 
 pub Herd is Bytes
 pub Line is Bytes
@@ -45,22 +48,46 @@ pub fn Line.herd(self, name: Str) -> read Herd? { @herds.first_where(herd => her
 pub spec fn Line.total_ordered(self) -> Int { @herds.sum(herd => herd.ordered) }
 pub spec fn Line.total_drunk(self) -> Int { @herds.sum(herd => herd.drunk) }
 
+spec fn Line.keeps_others(self, before: Line, name: Name) -> Bool {
+  every herd in before.herds { herd.name == name or @herds.has(herd) }
+}
+
 // A herd that has been watered may come again, and then joins the end of the line.
 pub fn Line.announce(edit self, name: Name, need: Liters, arrives: Minute) fails Refusal {
+  claim every herd in old @herds { herd.is_watered() or @herds.has(herd) }
+
   if @herd(name) is some(herd) and not herd.is_watered() { fail :already_announced }
   if @herds.count(herd => herd.name != name) >= max_herds { fail :line_full }
   @herds.retain(herd => herd.name != name)
-  @herds.push(Herd { name, arrives, need: need * liter })
+  @herds.push(Herd { name, arrives, need: need * liter, idle_since: arrives })
 }
 
 pub fn Line.order_fill(edit self, name: Name, liters: Liters) fails Refusal {
   claim if succeeds { @total_ordered() == old @total_ordered() + liters * liter }
   claim if fails { self == old self }
-  claim every herd in old @herds { herd.name == name or @herds.has(herd) }
+  claim @keeps_others(old self, name)
 
   edit herd = @herds.first_where(each => each.name == name) else fail :no_herd
   if liters * liter > herd.need - herd.ordered { fail :more_than_needed }
   herd.ordered += liters * liter
+}
+
+// Cancels the herd's orders. What's already in the trough goes toward the next herd's.
+pub fn Line.leave(edit self, name: Name) fails Refusal {
+  claim @keeps_others(old self, name)
+
+  if @herd(name) is none { fail :no_herd }
+  @herds.retain(herd => herd.name != name)
+}
+
+// Forgets the herds that have had nothing on order for a day, whether they drank or never came.
+pub fn Line.forget_idle(edit self, now: Minute) {
+  // **No fill is dropped.** A herd that's still owed water stays, however long it takes.
+  claim every herd in old @herds {
+    if herd.drunk < herd.ordered { @herds.has(herd) }
+  }
+
+  @herds.retain(herd => herd.drunk < herd.ordered or now - herd.idle_since < day)
 }
 
 // Runs the trough for a minute, in which the first herd that has water due drinks. The trough is
@@ -74,5 +101,7 @@ pub fn Line.water(edit self, edit works: Waterworks, now: Minute) {
 
   turn = @herds.find_where(herd => herd.due(now) > 0) else return
   _ = works.fill_trough(max(@herds.sum(herd => herd.due(now)) - works.trough, 0))
-  @herds[turn].drunk += works.drink(min(@herds[turn].due(now), drinking_flow))
+  edit drinker = @herds[turn]
+  drinker.drunk += works.drink(min(drinker.due(now), drinking_flow))
+  drinker.idle_since = now
 }

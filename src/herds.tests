@@ -34,3 +34,30 @@ test "the line has a limit" {
   for i in 0..max_herds { line.announce("herd-{i}", 1, 0) }
   expect line.announce("late", 1, 0) fails :line_full
 }
+
+test "water that a herd leaves in the trough goes to the next one" {
+  var line = Line(), works = Waterworks()
+  for name in ["bat", "tuya"] {
+    line.announce(name, 100, 0)
+    line.order_fill(name, 100)
+  }
+
+  line.water(edit works, 0)
+  line.leave("bat")
+  expect line.leave("bat") fails :no_herd
+  for now in 1..10 { line.water(edit works, now) }
+  expect line.liters_drunk() == [100]
+  expect works.trough == 0 and works.tank == Waterworks().tank - 130 * liter
+}
+
+test "a herd is forgotten a day after it arrived or last drank, unless it's owed water" {
+  var line = Line(), works = Waterworks()
+  for name in ["absent", "watered", "owed"] { line.announce(name, 30, 10) }
+  for name in ["watered", "owed"] { line.order_fill(name, 30) }
+  line.water(edit works, 20)
+
+  for (now, left) in [(day + 9, 3), (day + 10, 2), (day + 19, 2), (day + 20, 1), (99 * day, 1)] {
+    line.forget_idle(now)
+    expect line.herds.size == left
+  }
+}

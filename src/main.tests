@@ -156,3 +156,15 @@ test "fills may arrive out of order, and each caller has their own numbers" {
     }
   })
 }
+
+test "late copies from an earlier visit don't touch the next one" {
+  with_server(() => {
+    visit = ["HERD bat #1 100 sheep in 1h", "FILL bat #2 90", "LEAVE bat #3"]
+    for message in visit { expect send(message).starts_with("OK") }
+    expect send("WHEN bat") == "OK bat not in line"
+
+    _ = send("HERD bat #4 10 sheep")
+    for message in visit { expect send(message).starts_with("SEEN") }
+    expect_delivered(0)
+  })
+}

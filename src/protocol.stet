@@ -7,6 +7,7 @@ import ./herds { Liters, Name }
 pub table Verb | usage: Str {
   herd         | "HERD name #1 120 sheep 8 horses in 3h"
   fill         | "FILL name #2 500L"
+  leave        | "LEAVE name #3"
   when         | "WHEN name"
   status       | "STATUS"
 }
@@ -16,7 +17,7 @@ pub const max_journey = 48 * hour
 // The minutes until a herd arrives.
 pub type Journey = Int where 0 <= it <= max_journey
 
-pub type Action = announce(need: Liters, journey: Journey) | fill(Liters)
+pub type Action = announce(need: Liters, journey: Journey) | fill(Liters) | leave
 
 // A message that changes something. Its sender numbers it, so that a repeat can be recognized.
 pub data Order { name: Name, number: Int, action: Action }
@@ -44,6 +45,7 @@ fn parse_arguments(verb: Verb, words: [Str]) -> Request? fails Unreadable {
         Liters.of(try amount.trim_suffix("l").parse_digits(10)) else fail :liters_out_of_range
       parse_order(name, number, :fill(liters))
     }
+    (:leave, [name, number]) => parse_order(name, number, :leave)
     (:when, [name]) => :when(parse_name(name))
     (:status, []) => :status
     else => none

@@ -48,6 +48,13 @@ pub fn State.submit(edit self, order: Order) -> Outcome {
   claim @receipts.has((order.name, order.number))
   claim if was_seen { @station == old @station and result is not :accepted }
 
+  // An accepted fill orders exactly its liters, and a refused order does nothing.
+  claim if result is :accepted and order.action is :fill(liters) {
+    @station.line.total_ordered() == old @station.line.total_ordered() + liters * 1000
+  }
+
+  claim result is :accepted or @station == old @station
+
   if @receipts.get((order.name, order.number)) is some(receipt) {
     if receipt.action != order.action { return :number_used }
     return if receipt.refusal is some(reason) { :refused(reason) } else { :already_accepted }
@@ -63,6 +70,7 @@ fn carry_out(edit line: Line, order: Order, now: Minute) -> Refusal? {
     match order.action {
       :announce(need, journey) => line.announce(order.name, need, now + journey)
       :fill(liters) => line.order_fill(order.name, liters)
+      :leave => line.leave(order.name)
     }
   } catch reason {
     return reason

@@ -41,5 +41,8 @@ pub fn Station.step(edit self, sky: Sky, recovery: Recovery) -> Flows {
 
 // Runs under the real weather and the well's true recovery. Time never goes back.
 pub fn Station.run_until(edit self, end: Minute, recovery: Recovery) {
-  while @now < end { _ = @step(sun.sky(@now), recovery) }
+  while @now < end {
+    _ = @step(sun.sky(@now), recovery)
+    @line.forget_idle(@now)
+  }
 }
