@@ -29,6 +29,7 @@ pub type Herd {
 
 pub type Line { pub readonly herds: List<Herd> = [] }
   // No name is in line twice.
+  // allow(slow-guard): a line has at most max_herds herds.
   claim every herd in @herds { @herds.count(other => other.name == herd.name) == 1 }
 
 pub Herd is Bytes

@@ -58,9 +58,10 @@ test "the server stops cleanly when it's told to" {
 test "the pump starts when the sun is up" {
   with_server(speed: "60", () => {
     expect send("STATUS")
-      == "OK Tue 05:00 sun 0%, pump off (no sun), well 300cm, tank 2500L, trough 0L"
+      == "OK Tue 05:00 sun 0%, pump off (no sun), well 300cm, tank 2500L, trough 0L, recovery not known yet"
     wait(3m)
-    expect send("STATUS") == "OK Tue 08:00 sun 48%, pump on, well 246cm, tank 3017L, trough 0L"
+    expect send("STATUS")
+      == "OK Tue 08:00 sun 48%, pump on, well 246cm, tank 3017L, trough 0L, recovery not known yet"
   })
 }
 
@@ -69,7 +70,8 @@ test "the well lives through the hours that the server was down" {
     power_loss()
     move_clock(3h)
     start([])
-    expect send("STATUS") == "OK Tue 08:00 sun 48%, pump on, well 246cm, tank 3017L, trough 0L"
+    expect send("STATUS")
+      == "OK Tue 08:00 sun 48%, pump on, well 246cm, tank 3017L, trough 0L, recovery not known yet"
   })
 }
 
@@ -166,5 +168,14 @@ test "late copies from an earlier visit don't touch the next one" {
     _ = send("HERD bat #4 10 sheep")
     for message in visit { expect send(message).starts_with("SEEN") }
     expect_delivered(0)
+  })
+}
+
+test "the recovery is measured, and is remembered across a restart" {
+  with_server(speed: "600", recovery: "137", () => {
+    wait(1m)
+    power_loss()
+    start([])
+    expect send("STATUS").ends_with("recovery 137L/h")
   })
 }

@@ -56,12 +56,14 @@ table describe(pump: Pump) -> Str {
 pub fn status(station: Station) -> Text {
   works = station.works
   sunshine = sun.shine(station.now, sun.sky(station.now))
+  recovery = station.learner.recovery().map(rate => "{rate}L/h") else "not known yet"
   parts = [
     "sun {sunshine}%",
     "pump {describe(works.pump(sunshine))}",
     "well {works.well / centimeter}cm",
     "tank {works.tank / liter}L",
     "trough {works.trough / liter}L",
+    "recovery {recovery}",
   ]
   "OK {calendar.format(station.now)} {parts.join(", ")}"
 }

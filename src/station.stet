@@ -2,6 +2,7 @@
 import bytes { Bytes }
 import ./calendar { Minute, day, hour }
 import ./herds { Line }
+import ./learning { Learner }
 import ./sun { Sky }
 import ./waterworks { Recovery, Waterworks, liter }
 
@@ -12,6 +13,7 @@ const household_draw = 40 * liter
 pub type Station {
   pub readonly now: Minute,
   pub readonly works: Waterworks = Waterworks(),
+  pub readonly learner: Learner = Learner(),
   pub line: Line = Line(),
 }
 
@@ -30,8 +32,11 @@ pub fn Station.step(edit self, sky: Sky, recovery: Recovery) -> Flows {
   claim @total() == old @total() + result.seeped - result.household
   claim @now == old @now + 1
 
+  level_before = @works.well
   seeped = @works.seep(recovery)
-  _ = @works.run_pump(sun.shine(@now, sky))
+  pumped = @works.run_pump(sun.shine(@now, sky))
+  @learner.observe(level_before, @works.well, pumped)
+
   is_fetching = household_times.has(@now.floor_mod(day))
   household = if is_fetching { @works.draw_for_household(household_draw) } else { 0 }
   @line.water(edit @works, @now)

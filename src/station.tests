@@ -18,3 +18,23 @@ test "a well that never refills lasts the household until its water is used up" 
   expect station.works.tank == (2500 + 2400 - 40 * 120) * liter
   expect station.works.well == waterworks.stop_level
 }
+
+test "any well's recovery is learned to within a liter an hour by the first dusk" {
+  for recovery in 0..=waterworks.max_recovery {
+    var station = Station(0)
+    station.run_until(6 * hour, recovery)
+    expect station.learner.recovery() is none
+    station.run_until(20 * hour, recovery)
+    expect station.learner.recovery() is some(learned) and (learned - recovery).abs() <= 1
+  }
+}
+
+test "the estimate follows a well that slows down while it's in use" {
+  var station = Station(0)
+  station.line.announce("bat", 20_000, 0)
+  station.line.order_fill("bat", 20_000)
+  station.run_until(day, 300)
+  expect station.learner.recovery() == 300
+  station.run_until(4 * day, 80)
+  expect station.learner.recovery() == 80
+}
