@@ -73,6 +73,11 @@ pub fn Line.order_fill(edit self, name: Name, liters: Liters) fails Refusal {
   herd.ordered += liters * liter
 }
 
+// For forecasts, which assume that every herd will drink its fill.
+pub fn Line.order_everything(edit self) {
+  for edit herd in @herds { herd.ordered = herd.need }
+}
+
 // Cancels the herd's orders. What's already in the trough goes toward the next herd's.
 pub fn Line.leave(edit self, name: Name) fails Refusal {
   claim @keeps_others(old self, name)

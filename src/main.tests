@@ -179,3 +179,27 @@ test "the recovery is measured, and is remembered across a restart" {
     expect send("STATUS").ends_with("recovery 137L/h")
   })
 }
+
+test "a herd is told when it will be done, and is done then" {
+  with_server(speed: "60", () => {
+    expect send("HERD bat #1 120 sheep 8 horses in 1h")
+      == "OK bat #1 need 880L, ordered 0L, drunk 0L, done about Tue 06:30"
+    _ = send("FILL bat #2 880")
+    wait(89s)
+    expect send("WHEN bat") == "OK bat need 880L, ordered 880L, drunk 870L, done about Tue 06:30"
+    wait(1s)
+    expect send("WHEN bat") == "OK bat need 880L, ordered 880L, drunk 880L, all watered"
+  })
+}
+
+test "an order that's too big for the well leaves the intake covered and the reserve whole" {
+  with_server(speed: "600", recovery: "20", () => {
+    expect send("HERD bat #1 4000 sheep").ends_with("no estimate until the well is measured")
+    _ = send("FILL bat #2 20000")
+    wait(47s)
+    expect send("WHEN bat").ends_with("may take over 6 days")
+
+    // The pump stopped at 60 cm two and a half hours ago, and 50 L have seeped in since.
+    expect send("STATUS").contains("pump waiting for the well, well 65cm, tank 500L, trough 0L")
+  })
+}

@@ -1,7 +1,8 @@
 // The wording of each reply. None begins with a verb, so two servers can't keep answering each
 // other.
 import ./calendar
-import ./herds { Name, Refusal, max_liters }
+import ./forecast
+import ./herds { Herd, Name, Refusal, max_liters }
 import ./protocol { Order, Unreadable }
 import ./state { Outcome }
 import ./station { Station }
@@ -25,9 +26,20 @@ table explain(refusal: Refusal) -> Str {
   :more_than_needed  => "that's more than your herd still needs"
 }
 
+fn estimate(station: Station, herd: Herd) -> Text {
+  if herd.is_watered() { return "all watered" }
+  match forecast.finish(station, herd.name) {
+    some(at) => "done about {calendar.format(at)}"
+    none if station.learner.recovery() is none => "no estimate until the well is measured"
+    none => "may take over {forecast.horizon_days} days"
+  }
+}
+
 fn progress(station: Station, name: Name) -> Text {
   herd = station.line.herd(name) else return "not in line"
-  "need {herd.need / liter}L, ordered {herd.ordered / liter}L, drunk {herd.drunk / liter}L"
+  amounts =
+    "need {herd.need / liter}L, ordered {herd.ordered / liter}L, drunk {herd.drunk / liter}L"
+  "{amounts}, {estimate(station, herd)}"
 }
 
 pub fn when(station: Station, name: Name) -> Text { "OK {name} {progress(station, name)}" }

@@ -30,6 +30,12 @@ pub fn shine(at: Minute, under: Sky) -> Percent {
   under.peak * 4 * (time - sunrise) * (sunset - time) / (daylight * daylight)
 }
 
+// The panels show what kind of day it is only while the sun is up.
+pub fn visible_sky(at: Minute) -> Sky? {
+  if shine(at, sky(at)) > 0 { sky(at) } else { none }
+}
+
+expect visible_sky(5 * hour) is none and visible_sky(7 * hour) == sky(0)
 expect shine(each(0, sunrise, sunset, day - 1), :clear) == 0
 expect shine(13 * hour, :clear) == 100
 expect shine(day + 9 * hour + 30, :cloudy) == 45

@@ -1,0 +1,54 @@
+import ./calendar { hour }
+import ./herds { Liters }
+
+fn station_at(now: Minute, recovery: Recovery) -> Station {
+  var station = Station(0)
+  station.run_until(now, recovery)
+  station
+}
+
+// Orders an announced herd's water, and returns when it really finishes drinking.
+fn water(edit station: Station, name: Name, liters: Liters, recovery: Recovery) -> Minute {
+  station.line.order_fill(name, liters)
+  while station.line.herd(name) is some(herd) and not herd.is_watered() {
+    station.run_until(station.now + 1, recovery)
+  }
+
+  station.now
+}
+
+test "a herd waits for its journey, and for the herds ahead of it" {
+  var station = Station(0)
+  station.line.announce("bat", 900, hour)
+  station.line.announce("tuya", 300, hour)
+  expect finish(station, "bat") == hour + 30
+  expect finish(station, "tuya") == hour + 40
+}
+
+test "an unmeasured well is counted on only for the water that stands in it" {
+  var station = Station(0)
+  station.line.announce("bat", 4000, 0)
+  station.line.announce("tuya", 401, 0)
+  expect finish(station, "bat") is not none
+  expect finish(station, "tuya") is none
+}
+
+test "once the recovery is learned, an estimate for the same day is exact" {
+  var station = station_at(10 * hour, 200)
+  station.line.announce("bat", 5500, station.now)
+  expect finish(station, "bat") == water(edit station, "bat", 5500, 200)
+  expect station.now < day
+}
+
+test "a slower well gives a later estimate, which is within a day of the truth" {
+  var previous = 0
+  for rate in [200, 100, 50] {
+    recovery = Recovery(rate)
+    var station = station_at(12 * hour, recovery)
+    station.line.announce("bat", 8000, station.now)
+    estimate = finish(station, "bat") else panic("it's within the horizon")
+    expect estimate > previous
+    expect 0 <= estimate - water(edit station, "bat", 8000, recovery) < day
+    previous = estimate
+  }
+}
