@@ -2,9 +2,9 @@
 // is given the well's true recovery.
 import ./calendar { Minute, day }
 import ./herds { Name }
-import ./station { Station }
+import ./station { Station, household_draw }
 import ./sun { Sky }
-import ./waterworks { Recovery }
+import ./waterworks { Recovery, liter, reserve }
 
 // Within this many days, a weekday is enough to name the date.
 pub const horizon_days = 6
@@ -37,4 +37,24 @@ pub fn finish(station: Station, name: Name) -> Minute? {
   }
 
   none
+}
+
+// Returns the liters that a newcomer could drink at that time without waiting for the pump.
+pub fn spare_liters_at(station: Station, arrival: Minute) -> Int {
+  var ahead = Forecast(station)
+  while ahead.station.now < arrival { ahead.step() }
+
+  spare_liters(ahead.station)
+}
+
+fn spare_liters(station: Station) -> Int {
+  // **Nobody else's water.** What's offered leaves the reserve, and enough for every herd in line.
+  claim if result > 0 {
+    station.works.tank + station.works.trough - result * liter
+      >= reserve + station.line.herds.sum(herd => herd.need - herd.drunk)
+  }
+
+  // Even a full tank is drunk within three hours, in which the household draws at most once.
+  kept = reserve + household_draw + station.line.thirst()
+  max(station.works.tank + station.works.trough - kept, 0) / liter
 }

@@ -52,3 +52,26 @@ test "a slower well gives a later estimate, which is within a day of the truth" 
     previous = estimate
   }
 }
+
+test "the water on offer grows with the sun, and leaves out what others will drink" {
+  var station = Station(0)
+  expect spare_liters_at(station, 0) == 2500 - 500 - 40
+  expect spare_liters_at(station, 18 * hour) == 2500 + 2400 - 2 * 40 - 500 - 40
+
+  station.line.announce("bat", 900, hour)
+  expect spare_liters_at(station, each(0, hour + 10, 2 * hour)) == 1060
+  station.line.announce("tuya", 1100, day)
+  expect spare_liters_at(station, 0) == 0
+}
+
+type MinuteOfDay = Int where 0 <= it < day
+
+test "what's on offer now can be drunk without a pause, even if the well stops refilling" (
+  time: MinuteOfDay,
+  recovery: Recovery,
+) {
+  var station = station_at(time, recovery)
+  offer = Liters(spare_liters_at(station, time))
+  station.line.announce("bat", offer, time)
+  expect water(edit station, "bat", offer, 0) == time + offer.ceil_div(30)
+}

@@ -46,6 +46,9 @@ pub fn Line.new() -> Line { Line {} }
 
 pub fn Line.herd(self, name: Str) -> read Herd? { @herds.first_where(herd => herd.name == name) }
 
+// What the herds have yet to drink, including those that are still on their way.
+pub fn Line.thirst(self) -> Int { @herds.sum(herd => herd.need - herd.drunk) }
+
 pub spec fn Line.total_ordered(self) -> Int { @herds.sum(herd => herd.ordered) }
 pub spec fn Line.total_drunk(self) -> Int { @herds.sum(herd => herd.drunk) }
 

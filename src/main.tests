@@ -203,3 +203,13 @@ test "an order that's too big for the well leaves the intake covered and the res
     expect send("STATUS").contains("pump waiting for the well, well 65cm, tank 500L, trough 0L")
   })
 }
+
+test "a herder can ask ahead how many animals the well will water" {
+  with_server(() => {
+    expect send("WATER")
+      == "OK Tue 05:00 1960L to spare: 392 sheep or 490 goats or 65 cattle or 56 horses or 32 camels"
+    _ = send("HERD bat #1 380 sheep")
+    expect send("WATER in 30m")
+      == "OK Tue 05:30 60L to spare: 12 sheep or 15 goats or 2 cattle or 1 horse or 1 camel"
+  })
+}

@@ -9,6 +9,7 @@ pub table Verb | usage: Str {
   fill         | "FILL name #2 500L"
   leave        | "LEAVE name #3"
   when         | "WHEN name"
+  water        | "WATER in 3h"
   status       | "STATUS"
 }
 
@@ -22,7 +23,7 @@ pub type Action = announce(need: Liters, journey: Journey) | fill(Liters) | leav
 // A message that changes something. Its sender numbers it, so that a repeat can be recognized.
 pub data Order { name: Name, number: Int, action: Action }
 
-pub type Request = order(Order) | when(Name) | status
+pub type Request = order(Order) | when(Name) | water(Journey) | status
 
 pub type Unreadable = not_a_request | usage(Verb) | bad_name | liters_out_of_range | too_far
 
@@ -47,6 +48,10 @@ fn parse_arguments(verb: Verb, words: [Str]) -> Request? fails Unreadable {
     }
     (:leave, [name, number]) => parse_order(name, number, :leave)
     (:when, [name]) => :when(parse_name(name))
+    (:water, _) => {
+      (rest, journey) = try split_journey(words)
+      if rest.is_empty() { :water(journey) } else { none }
+    }
     (:status, []) => :status
     else => none
   }

@@ -44,3 +44,6 @@ test "a fill is a whole number of liters" {
   expect parse("FILL bat #2 {each("0", "20001")}") fails :liters_out_of_range
   expect parse("FILL bat #2 {each("", "-5", "1.5", "L", "5 6")}") fails :usage(:fill)
 }
+
+expect parse("water") == :water(0) and parse("WATER in 3h") == :water(180)
+expect parse("WATER {each("3h", "please in 3h")}") fails :usage(:water)

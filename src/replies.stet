@@ -1,9 +1,10 @@
 // The wording of each reply. None begins with a verb, so two servers can't keep answering each
 // other.
+import ./animals { Animal }
 import ./calendar
 import ./forecast
 import ./herds { Herd, Name, Refusal, max_liters }
-import ./protocol { Order, Unreadable }
+import ./protocol { Journey, Order, Unreadable }
 import ./state { Outcome }
 import ./station { Station }
 import ./sun
@@ -56,6 +57,13 @@ pub fn order(station: Station, order: Order, outcome: Outcome) -> Text {
 
 pub fn unconfirmed(order: Order) -> Text {
   "RETRY {order.name} #{order.number} may not be saved; send the same message again"
+}
+
+pub fn water(station: Station, journey: Journey) -> Text {
+  arrival = station.now + journey
+  liters = forecast.spare_liters_at(station, arrival)
+  counts = Animal.all.map(animal => (liters / animal.liters).with_noun(animal.name, animal.plural))
+  "OK {calendar.format(arrival)} {liters}L to spare: {counts.join(" or ")}"
 }
 
 table describe(pump: Pump) -> Str {

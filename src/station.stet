@@ -8,7 +8,7 @@ import ./waterworks { Recovery, Waterworks, liter }
 
 // The household fetches its water three times a day.
 const household_times = [7 * hour, 13 * hour, 19 * hour]
-const household_draw = 40 * liter
+pub const household_draw = 40 * liter
 
 pub type Station {
   pub readonly now: Minute,

@@ -39,6 +39,7 @@ fn respond(controller: Controller, message: [u8]) -> Text? {
   match request {
     :order(order) => submit(controller, order)
     :when(name) => replies.when(controller.look(), name)
+    :water(journey) => replies.water(controller.look(), journey)
     :status => replies.status(controller.look())
   }
 }
