@@ -213,3 +213,34 @@ test "a herder can ask ahead how many animals the well will water" {
       == "OK Tue 05:30 60L to spare: 12 sheep or 15 goats or 2 cattle or 1 horse or 1 camel"
   })
 }
+
+test "a flood from one address is dropped until it eases" {
+  with_server(() => {
+    var answered = 0
+    for _ in 0..6 {
+      answered += tasks.map_index(100, i => send("STATUS", "phone-{i}")).count(reply => reply != "")
+    }
+
+    // No time passes until a message goes unanswered, so exactly the burst gets through.
+    expect answered == 500
+    expect send("STATUS").starts_with("OK")
+  })
+}
+
+test "replies to the longest names and numbers fit in a text message" {
+  with_server(() => {
+    name = "a".repeat(32)
+    messages = [
+      "HERD {name} #{Int.max_value()} 4000 sheep",
+      "FILL {name} #{Int.max_value() - 1} 20000",
+      "FILL {name} #{Int.max_value() - 2} 20000",
+      "WHEN {name}",
+      "WATER in 48h",
+      "STATUS",
+    ]
+    for _ in 0..2 {
+      for message in messages { expect 0 < send(message).size < 160 }
+      wait(1h)
+    }
+  })
+}
