@@ -1,0 +1,51 @@
+#!/bin/bash
+# Runs the built server with the longest line of the largest herds, kills it, and repeats every fill.
+# The test runner sets PROGRAM and PORT.
+set -e
+trap 'kill "$pid" 2> /dev/null || true' EXIT
+
+start_server() {
+  : > output
+  "$PROGRAM" --listen "127.0.0.1:$PORT" --speed "$1" > output &
+  pid=$!
+  for _ in $(seq 200); do
+    grep -q listening output && break
+    sleep 0.1
+  done
+  exec 3<> "/dev/udp/127.0.0.1/$PORT"
+}
+
+# Sends the message $1, and exits with an error unless the reply matches the pattern $2.
+expect_reply() {
+  echo "$1" >&3
+  reply=$(timeout 20 head -n 1 <&3) || reply='no reply'
+  [[ $reply == $2 ]] || { echo "$1 gave: $reply"; exit 1; }
+}
+
+names=$(seq -f 'herd-%027g' 200)
+last=${names##*$'\n'}
+
+start_server 1440
+for name in $names; do
+  expect_reply "HERD $name #1 4000 sheep" "OK $name #1 need 20000L, ordered 0L*"
+  expect_reply "FILL $name #2 10000" "OK $name #2 need 20000L, ordered 10000L*"
+done
+expect_reply 'HERD late #1 1 goat' 'NO late #1 too many herds*'
+expect_reply 'WATER in 48h' 'OK * 0L to spare*'
+
+code=0
+timeout 20 "$PROGRAM" --listen "127.0.0.1:$((PORT + 1))" || code=$?
+[ $code = 3 ] || { echo "a second server on the same data exited with $code"; exit 1; }
+
+kill -9 "$pid"
+wait "$pid" 2> /dev/null || true
+start_server 1
+for name in $names; do
+  expect_reply "FILL $name #2 10000" "SEEN $name #2 need 20000L, ordered 10000L*"
+done
+expect_reply "WHEN $last" "OK $last need 20000L, ordered 10000L, drunk 0L*"
+expect_reply "LEAVE $last #3" "OK $last #3 not in line"
+expect_reply 'STATUS' 'OK * sun *'
+
+kill "$pid"
+wait "$pid" || { echo "it didn't exit cleanly on SIGTERM"; exit 1; }
