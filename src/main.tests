@@ -183,7 +183,7 @@ test "the recovery is measured, and is remembered across a restart" {
 test "a herd is told when it will be done, and is done then" {
   with_server(speed: "60", () => {
     expect send("HERD bat #1 120 sheep 8 horses in 1h")
-      == "OK bat #1 need 880L, ordered 0L, drunk 0L, done about Tue 06:30"
+      == "OK bat #1 need 880L, ordered 0L, drunk 0L, done about Tue 06:30 if all is ordered"
     _ = send("FILL bat #2 880")
     wait(89s)
     expect send("WHEN bat") == "OK bat need 880L, ordered 880L, drunk 870L, done about Tue 06:30"

@@ -30,6 +30,7 @@ table explain(refusal: Refusal) -> Str {
 fn estimate(station: Station, herd: Herd) -> Text {
   if herd.is_watered() { return "all watered" }
   match forecast.finish(station, herd.name) {
+    some(at) if herd.ordered < herd.need => "done about {calendar.format(at)} if all is ordered"
     some(at) => "done about {calendar.format(at)}"
     none if station.learner.recovery() is none => "no estimate until the well is measured"
     none => "may take over {forecast.horizon_days} days"
