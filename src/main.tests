@@ -127,6 +127,18 @@ test "whatever fails, a confirmed fill is kept, and a repeated one is delivered 
   })
 }
 
+test "a copy isn't confirmed while the original could still be lost" {
+  with_server(() => {
+    _ = send("HERD bat #1 100 sheep")
+    replies = simulate(() => tasks.map_index(2, i => send("FILL bat #2 90", "phone-{i}")))
+    power_loss()
+    start([])
+    if replies.any(reply => reply.starts_with("OK") or reply.starts_with("SEEN")) {
+      expect send("WHEN bat").contains("ordered 90L")
+    }
+  })
+}
+
 test "with a full disk, orders wait and questions are still answered" {
   with_server(() => {
     _ = send("HERD bat #1 100 sheep")

@@ -32,6 +32,9 @@ pub fn Station.step(edit self, sky: Sky, recovery: Recovery) -> Flows {
   claim @total() == old @total() + result.seeped - result.household
   claim @now == old @now + 1
 
+  // Time by itself orders nothing.
+  claim @line.total_ordered() == old @line.total_ordered()
+
   level_before = @works.well
   seeped = @works.seep(recovery)
   pumped = @works.run_pump(sun.shine(@now, sky))
