@@ -18,3 +18,27 @@
 5. No water appears or vanishes between the well and the animals.
 6. Estimates come from what the controller has measured, and never count the household's reserve
    or another herd's water as mine.
+
+## Other rules
+- Of the herds that are at the well and have water on order, the first announced drinks first. A herd
+  is taken to arrive when it said it would.
+- A fill needs an announced herd, and a herd's fills can't add up to more than it needs.
+- A name has one herd at a time. To change it, leave and announce it again, at the end of the line.
+- A herd with nothing on order is forgotten a day after it arrived or last drank.
+- Water that a herd leaves in the trough goes toward the next herd's order.
+- A refused order uses up its number, and a copy of it gets the same refusal. A message that couldn't
+  be read doesn't. Numbers are remembered for good, and if they fill the memory, new orders get `RETRY`.
+- Estimates are cautious. They assume that every herd orders all it needs, that a day which hasn't
+  dawned will be overcast, and that a well which hasn't been measured doesn't refill. They look six
+  days ahead.
+- The household draws 40 L at 07:00, 13:00 and 19:00, and may use its reserve. `WATER` sets one such
+  draw aside.
+- The sun is up from 06:00 to 20:00 all year. A day is clear, cloudy or overcast, and the pump needs
+  15% of full sun.
+- A new station starts with the well at rest and the tank half full.
+- After a restart, the well catches up with the real time. If it was ahead, as after `--speed`, it
+  resumes from its last save, which is made at each order and every ten simulated minutes.
+- The line holds 200 herds, each needing up to 20,000 L and up to 48 hours away. A name is up to 32
+  bytes of letters in any alphabet, digits and hyphens.
+- An address may send 500 messages at once, and then 10 a second. More get no reply, and nor does a
+  datagram that's too long or doesn't begin with a known word.
