@@ -57,7 +57,7 @@ For an estimate, it runs a copy of the station ahead at that rate (src/forecast.
   level doesn't fall until it has been back to the restart level (src/waterworks.stet).
 - Water goes to the trough only if the whole reserve is left in the tank (src/waterworks.stet).
 - An accepted fill orders exactly its liters. A refused order, or one whose name and number have been
-  seen before, changes nothing at the well, and none is ever forgotten (src/state.stet).
+  seen before, changes nothing at the well. No number is ever forgotten (src/state.stet).
 - A herd never drinks more than was ordered for it. One that's owed water isn't dropped as idle, or
   by an order in another name (src/herds.stet).
 - In each simulated minute, all the water is accounted for (src/station.stet).
