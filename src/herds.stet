@@ -1,7 +1,7 @@
 // The herds that have been announced, in the order that they get their turn at the trough.
 import bytes { Bytes }
 import ./calendar { Minute, day }
-import ./waterworks { Waterworks, liter }
+import ./waterworks { Waterworks, liter, reserve }
 
 // These quotas are far more than one well can serve.
 pub const max_herds = 200
@@ -104,6 +104,11 @@ pub fn Line.forget_idle(edit self, now: Minute) {
 pub fn Line.water(edit self, edit works: Waterworks, now: Minute) {
   claim works.total() + @total_drunk() == old works.total() + old @total_drunk()
   claim @total_ordered() == old @total_ordered()
+
+  // **Reserve.** By whatever tap, the herds get nothing from the reserve, or straight from the
+  // well.
+  claim if works.tank < old works.tank { works.tank >= reserve }
+  claim works.well == old works.well
 
   // **Only on order.** The tank sends nothing that the orders don't call for.
   claim if works.tank < old works.tank { works.trough + @total_drunk() <= @total_ordered() }

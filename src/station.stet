@@ -4,7 +4,7 @@ import ./calendar { Minute, day, hour }
 import ./herds { Line }
 import ./learning { Learner }
 import ./sun { Sky }
-import ./waterworks { Recovery, Waterworks, liter }
+import ./waterworks { Recovery, Waterworks, liter, reserve, restart_level }
 
 // The household fetches its water three times a day.
 const household_times = [7 * hour, 13 * hour, 19 * hour]
@@ -24,6 +24,9 @@ pub fn Station.new(now: Minute) -> Station { Station { now } }
 // All the water that's in the station or in the animals.
 spec fn Station.total(self) -> Int { @works.total() + @line.total_drunk() }
 
+// All the water that has been sent to the herds, whether or not they have drunk it yet.
+spec fn Station.sent(self) -> Int { @works.trough + @line.total_drunk() }
+
 // What the ground gave and the household took in one minute, in milliliters.
 pub data Flows { seeped: Int, household: Int }
 
@@ -31,6 +34,18 @@ pub fn Station.step(edit self, sky: Sky, recovery: Recovery) -> Flows {
   // **Conservation.** No water appears or vanishes.
   claim @total() == old @total() + result.seeped - result.household
   claim @now == old @now + 1
+
+  // **Reserve.** The herds are sent water only if that leaves the whole reserve in the tank.
+  claim if @sent() > old @sent() { @works.tank >= reserve }
+
+  // Only the household's own draws can leave it short.
+  claim @works.tank + result.household >= min(old @works.tank, reserve)
+  claim 0 <= result.household <= household_draw
+
+  // **Waiting.** Nothing is taken from a recovering well until it's back at the restart level.
+  claim if old @works.is_recovering and old @works.well + result.seeped < restart_level {
+    @works.is_recovering and @works.well == old @works.well + result.seeped
+  }
 
   // Time by itself orders nothing.
   claim @line.total_ordered() == old @line.total_ordered()
