@@ -52,6 +52,34 @@ pub fn Line.thirst(self) -> Int { @herds.sum(herd => herd.need - herd.drunk) }
 pub spec fn Line.total_ordered(self) -> Int { @herds.sum(herd => herd.ordered) }
 pub spec fn Line.total_drunk(self) -> Int { @herds.sum(herd => herd.drunk) }
 
+// What has been ordered, and not yet drunk.
+pub spec fn Line.total_owed(self) -> Int { @herds.sum(herd => herd.ordered - herd.drunk) }
+
+// What has been drunk from the trough so far, during the call that a claim is about.
+pub spec fn drunk_from_trough() -> Int { Waterworks.drink.calls.sum(call => call.result else 0) }
+
+// The same visit with the same orders, of which it may have drunk more.
+pub spec fn Herd.continues(self, before: Herd) -> Bool {
+  @name == before.name
+    and @arrives == before.arrives
+    and @need == before.need
+    and @ordered == before.ordered
+    and @drunk >= before.drunk
+}
+
+// The same herds, in the same order.
+pub spec fn Line.continues(self, before: Line) -> Bool {
+  @herds.size == before.herds.size
+    and every i in 0..@herds.size { @herds[i].continues(before.herds[i]) }
+}
+
+// Some herds may have gone, but none is new or has different orders.
+pub spec fn Line.comes_from(self, before: Line) -> Bool {
+  every herd in @herds {
+    any earlier in before.herds { herd.continues(earlier) }
+  }
+}
+
 spec fn Line.keeps_others(self, before: Line, name: Name) -> Bool {
   every herd in before.herds { herd.name == name or @herds.has(herd) }
 }
@@ -96,6 +124,9 @@ pub fn Line.forget_idle(edit self, now: Minute) {
     if herd.drunk < herd.ordered { @herds.has(herd) }
   }
 
+  claim @total_owed() == old @total_owed()
+  claim every herd in @herds { (old @herds).has(herd) }
+
   @herds.retain(herd => herd.drunk < herd.ordered or now - herd.idle_since < day)
 }
 
@@ -104,6 +135,9 @@ pub fn Line.forget_idle(edit self, now: Minute) {
 pub fn Line.water(edit self, edit works: Waterworks, now: Minute) {
   claim works.total() + @total_drunk() == old works.total() + old @total_drunk()
   claim @total_ordered() == old @total_ordered()
+  claim @continues(old self)
+  claim @total_drunk() == old @total_drunk() + drunk_from_trough()
+  claim @total_owed() == old @total_owed() - drunk_from_trough()
 
   // **Reserve.** By whatever tap, the herds get nothing from the reserve, or straight from the
   // well.

@@ -1,4 +1,4 @@
-import ./calendar { hour }
+import ./calendar { day, hour }
 import ./herds { Liters }
 import ./protocol { Journey }
 
@@ -41,4 +41,17 @@ test "an accepted fill is delivered in full, however many days that takes" (
 
   expect drunk == liters * 1000
   expect state.station.works.trough == 0 and state.station.line.herds.is_empty()
+}
+
+test "a fill that a dry well can't deliver is still owed over a year later, and then arrives" {
+  var state = State {}
+  _ = state.submit(Order { name: "bat", number: 1, action: :announce(9000, 0) })
+  _ = state.submit(Order { name: "bat", number: 2, action: :fill(5000) })
+
+  // The tank and the well had 4,400 L above their limits, and the household drew once meanwhile.
+  state.run_until(400 * day, 0)
+  expect state.station.line.herd("bat")?.drunk == 4_360_000
+
+  state.run_until(401 * day, 200)
+  expect state.station.line.herd("bat")?.drunk == 5_000_000
 }

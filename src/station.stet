@@ -1,7 +1,7 @@
 // The whole watering place, simulated a minute at a time.
 import bytes { Bytes }
 import ./calendar { Minute, day, hour }
-import ./herds { Line }
+import ./herds { Line, drunk_from_trough }
 import ./learning { Learner }
 import ./sun { Sky }
 import ./waterworks { Recovery, Waterworks, liter, reserve, restart_level }
@@ -47,8 +47,11 @@ pub fn Station.step(edit self, sky: Sky, recovery: Recovery) -> Flows {
     @works.is_recovering and @works.well == old @works.well + result.seeped
   }
 
-  // Time by itself orders nothing.
+  // Time by itself orders nothing, and cancels nothing.
   claim @line.total_ordered() == old @line.total_ordered()
+  claim @line.continues(old @line)
+  claim @line.total_drunk() == old @line.total_drunk() + drunk_from_trough()
+  claim @line.total_owed() == old @line.total_owed() - drunk_from_trough()
 
   level_before = @works.well
   seeped = @works.seep(recovery)
@@ -62,9 +65,34 @@ pub fn Station.step(edit self, sky: Sky, recovery: Recovery) -> Flows {
   Flows { seeped, household }
 }
 
+// The flows of all the steps so far, during the call that a claim is about.
+spec fn all_seeped() -> Int { Station.step.calls.sum(call => call.result?.seeped else 0) }
+
+spec fn all_fetched() -> Int {
+  Station.step.calls.sum(call => call.result?.household else 0)
+}
+
 // Runs under the real weather and the well's true recovery. Time never goes back.
 pub fn Station.run_until(edit self, end: Minute, recovery: Recovery) {
+  claim @now == max(old @now, end)
+
+  // **No fill is lost.** What the herds are owed falls only by what they drink from the trough, and
+  // no order passes from one herd to another.
+  claim @line.total_owed() == old @line.total_owed() - drunk_from_trough()
+  claim @line.comes_from(old @line)
+
+  // **Conservation** and the **reserve** hold over any length of time.
+  claim @works.total() == old @works.total() + all_seeped() - all_fetched() - drunk_from_trough()
+  claim @works.tank + all_fetched() >= min(old @works.tank, reserve)
+
   while @now < end {
+    invariant old @now <= @now <= max(old @now, end)
+    invariant @line.total_owed() == old @line.total_owed() - drunk_from_trough()
+    invariant @line.comes_from(old @line)
+    invariant @works.total()
+      == old @works.total() + all_seeped() - all_fetched() - drunk_from_trough()
+    invariant all_fetched() >= 0 and @works.tank + all_fetched() >= min(old @works.tank, reserve)
+
     _ = @step(sun.sky(@now), recovery)
     @line.forget_idle(@now)
   }
