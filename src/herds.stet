@@ -87,6 +87,7 @@ spec fn Line.keeps_others(self, before: Line, name: Name) -> Bool {
 // A herd that has been watered may come again, and then joins the end of the line.
 pub fn Line.announce(edit self, name: Name, need: Liters, arrives: Minute) fails Refusal {
   claim every herd in old @herds { herd.is_watered() or @herds.has(herd) }
+  claim @total_owed() <= old @total_owed()
 
   if @herd(name) is some(herd) and not herd.is_watered() { fail :already_announced }
   if @herds.count(herd => herd.name != name) >= max_herds { fail :line_full }
@@ -112,6 +113,7 @@ pub fn Line.order_everything(edit self) {
 // Cancels the herd's orders. What's already in the trough goes toward the next herd's.
 pub fn Line.leave(edit self, name: Name) fails Refusal {
   claim @keeps_others(old self, name)
+  claim @total_owed() <= old @total_owed()
 
   if @herd(name) is none { fail :no_herd }
   @herds.retain(herd => herd.name != name)

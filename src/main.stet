@@ -8,9 +8,15 @@ import tasks
 import server/saved_state
 import ./calendar { Speed }
 import ./controller { Controller }
-import ./state { database }
+import ./herds { Line }
+import ./state { State, database }
 import ./talk
 import ./waterworks { Recovery }
+
+// No order gets past the check of its number.
+claim never uses Line.announce except [State.submit]
+claim never uses Line.order_fill except [State.submit]
+claim never uses Line.leave except [State.submit]
 
 // Simulates a solar well, and answers herders' messages over UDP.
 data Options is cli.Cli {

@@ -31,15 +31,28 @@ pub State is saved_state.Stored {
 
 // On the first run, the station's history begins now.
 pub fn State.install(edit self, now: Minute) {
+  claim if old @is_installed { @station == old @station }
+  claim @is_installed
+
+  if @is_installed { return }
   @station = Station(now)
   @is_installed = true
 }
 
 pub fn State.run_until(edit self, end: Minute, recovery: Recovery) {
+  claim @station.line.total_owed() == old @station.line.total_owed() - herds.drunk_from_trough()
+  claim @station.line.comes_from(old @station.line)
+
   @station.run_until(end, recovery)
 }
 
 pub type Outcome = accepted | refused(Refusal) | already_accepted | number_used
+
+spec fn State.has_accepted(self, order: Order) -> Bool {
+  @receipts.get((order.name, order.number)) is some(receipt)
+    and receipt.action == order.action
+    and receipt.refusal is none
+}
 
 pub fn State.submit(edit self, order: Order) -> Outcome {
   spec was_seen = (old @receipts).has((order.name, order.number))
@@ -54,6 +67,34 @@ pub fn State.submit(edit self, order: Order) -> Outcome {
   }
 
   claim result is :accepted or @station == old @station
+
+  // A new fill is accepted just when its herd has that much left to order, and goes to that herd.
+  claim if not was_seen and order.action is :fill(liters) {
+    if (old @station.line).herd(order.name) is some(herd)
+        and herd.ordered + liters * 1000 <= herd.need {
+      result is :accepted
+        and @station.line.herd(order.name)?.ordered == herd.ordered + liters * 1000
+    } else {
+      result is :refused(_)
+    }
+  }
+
+  // Nothing but a fill orders water, and no order moves any.
+  claim order.action is :fill(_) or @station.line.total_owed() <= old @station.line.total_owed()
+  claim @station.works == old @station.works
+
+  // **No fill is lost.** A herd that's owed water keeps its orders, unless it leaves.
+  claim every herd in old @station.line.herds {
+    if herd.drunk < herd.ordered and not (order.action is :leave and order.name == herd.name) {
+      any kept in @station.line.herds {
+        kept.name == herd.name and kept.ordered >= herd.ordered and kept.drunk == herd.drunk
+      }
+    }
+  }
+
+  // **A true answer.** A copy is told that it was accepted before just when that very order was.
+  claim if not was_seen { @has_accepted(order) == (result is :accepted) }
+  claim (result is :already_accepted) == old @has_accepted(order)
 
   if @receipts.get((order.name, order.number)) is some(receipt) {
     if receipt.action != order.action { return :number_used }

@@ -55,3 +55,11 @@ test "a fill that a dry well can't deliver is still owed over a year later, and 
   state.run_until(401 * day, 200)
   expect state.station.line.herd("bat")?.drunk == 5_000_000
 }
+
+test "installing again doesn't wipe the station" {
+  var state = State {}
+  state.install(day)
+  _ = state.submit(Order { name: "bat", number: 1, action: :announce(500, 0) })
+  state.install(2 * day)
+  expect state.station.now == day and state.station.line.herd("bat") is not none
+}
