@@ -42,6 +42,8 @@ fn Herd.due(self, now: Minute) -> Int {
   if now < @arrives { 0 } else { @ordered - @drunk }
 }
 
+spec fn Herd.is_waiting(self, now: Minute) -> Bool { @arrives <= now and @drunk < @ordered }
+
 pub fn Line.new() -> Line { Line {} }
 
 pub fn Line.herd(self, name: Str) -> read Herd? { @herds.first_where(herd => herd.name == name) }
@@ -148,6 +150,19 @@ pub fn Line.water(edit self, edit works: Waterworks, now: Minute) {
 
   // **Only on order.** The tank sends nothing that the orders don't call for.
   claim if works.tank < old works.tank { works.trough + @total_drunk() <= @total_ordered() }
+  claim if works.tank < old works.tank {
+    works.trough
+      <= @herds.sum(herd => if herd.arrives <= now { herd.ordered - herd.drunk } else { 0 })
+  }
+
+  // **In turn.** Only the first herd that's here and owed water drinks. It does drink, unless
+  // there's nothing left but the reserve.
+  claim every i, herd in old @herds {
+    (@herds[i].drunk > herd.drunk)
+      == (herd.is_waiting(now)
+        and not (old @herds)[..i].any(ahead => ahead.is_waiting(now))
+        and (old works.trough > 0 or old works.tank > reserve))
+  }
 
   turn = @herds.find_where(herd => herd.due(now) > 0) else return
   _ = works.fill_trough(max(@herds.sum(herd => herd.due(now)) - works.trough, 0))
