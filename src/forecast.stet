@@ -1,6 +1,6 @@
 // Estimates, made by running a copy of the station ahead on what the controller knows. Nothing here
 // is given the well's true recovery.
-import ./calendar { Minute, day }
+import ./calendar { Minute, day, hour }
 import ./herds { Name }
 import ./station { Station, household_draw }
 import ./sun { Sky }
@@ -27,8 +27,18 @@ fn Forecast.step(edit self) {
   _ = @station.step(if @station.now < @midnight { @sky } else { :overcast }, @recovery)
 }
 
+// **Only what's been measured.** A forecast may count on the learned recovery, and on today's sky
+// once the sun is up. Any other day is overcast.
+spec fn may_assume(known: Station, at: Minute, sky: Sky, recovery: Recovery) -> Bool {
+  has_dawned = at.floor_div(day) * day + 6 * hour < known.now
+  recovery == (known.learner.recovery() else 0)
+    and (sky is :overcast or (has_dawned and sky == sun.sky(known.now)))
+}
+
 // Returns when the last of a herd's animals will have drunk, or none if that's beyond the horizon.
 pub fn finish(station: Station, name: Name) -> Minute? {
+  claim before Station.step(then, sky, recovery) { may_assume(station, then.now, sky, recovery) }
+
   var ahead = Forecast(station)
   for _ in 0..=horizon_days * day {
     herd = ahead.station.line.herd(name) else panic("the herd is in line")
@@ -41,6 +51,8 @@ pub fn finish(station: Station, name: Name) -> Minute? {
 
 // Returns the liters that a newcomer could drink at that time without waiting for the pump.
 pub fn spare_liters_at(station: Station, arrival: Minute) -> Int {
+  claim before Station.step(then, sky, recovery) { may_assume(station, then.now, sky, recovery) }
+
   var ahead = Forecast(station)
   while ahead.station.now < arrival { ahead.step() }
 

@@ -75,3 +75,42 @@ test "what's on offer now can be drunk without a pause, even if the well stops r
   station.line.announce("bat", offer, time)
   expect water(edit station, "bat", offer, 0) == time + offer.ceil_div(30)
 }
+
+// What a new station says at noon on its first day, about the days that follow.
+fn estimates_on(date: Int) -> (Int, Int?) {
+  var station = Station(date * day)
+  station.line.announce("bat", 3000, station.now)
+  station.line.order_fill("bat", 3000)
+  station.run_until(station.now + 12 * hour, 200)
+  offer = spare_liters_at(station, (date + 1) * day + 11 * hour)
+  station.line.announce("tuya", 9000, station.now)
+  (offer, finish(station, "tuya").map(at => at - station.now))
+}
+
+test "days that look alike give the same estimates, whatever weather follows them" {
+  var first_seen = Map<Sky, (Int, Int?)>(), pairs = Set<(Sky, Sky)>()
+  for date in 0..200 {
+    today = sun.sky(date * day)
+    estimates = estimates_on(date)
+    expect estimates.0 > 0 and estimates.1 is not none
+    expect estimates == first_seen.get_or_insert(today, estimates)
+    pairs.add((today, sun.sky((date + 1) * day)))
+  }
+
+  expect pairs.size == 9
+}
+
+test "a day that hasn't dawned is taken to be overcast" {
+  expect sun.sky(8 * day) is :clear and sun.sky(9 * day) is :overcast
+  var station = Station(each(8 * day + 19 * hour + 30, 9 * day, 9 * day + 6 * hour))
+  station.line.announce("bat", 3500, station.now)
+  expect finish(station, "bat") == water(edit station, "bat", 3500, 0)
+}
+
+test "an estimate looks exactly six days ahead" {
+  var station = Station(0)
+  station.line.announce("bat", 300, 6 * day - 10)
+  station.line.announce("tuya", 30, 6 * day)
+  expect finish(station, "bat") == 6 * day
+  expect finish(station, "tuya") is none
+}

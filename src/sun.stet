@@ -30,6 +30,11 @@ pub fn shine(at: Minute, under: Sky) -> Percent {
   under.peak * 4 * (time - sunrise) * (sunset - time) / (daylight * daylight)
 }
 
+// This is why a forecast takes an unknown day to be overcast.
+pub proof fn overcast_is_dimmest(at: Minute, under: Sky) {
+  claim shine(at, :overcast) <= shine(at, under)
+}
+
 // The panels show what kind of day it is only while the sun is up.
 pub fn visible_sky(at: Minute) -> Sky? {
   if shine(at, sky(at)) > 0 { sky(at) } else { none }
