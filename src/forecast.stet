@@ -4,17 +4,16 @@ import ./calendar { Minute, day, hour }
 import ./herds { Name }
 import ./station { Station, household_draw }
 import ./sun { Sky }
-import ./waterworks { Recovery, liter, reserve }
+import ./waterworks { Recovery, liter, reserve, tank_capacity, trough_capacity }
 
 // Within this many days, a weekday is enough to name the date.
 pub const horizon_days = 6
 
 type Forecast { station: Station, recovery: Recovery, sky: Sky, midnight: Minute }
 
-// Where the controller doesn't know, it assumes the worst: an unmeasured well doesn't refill, a day
-// that hasn't dawned is overcast, and every herd orders all that it needs.
+// Where the controller doesn't know, it assumes the worst: an unmeasured well doesn't refill, and a
+// day that hasn't dawned is overcast.
 fn Forecast.new(take station: Station) -> Forecast {
-  station.line.order_everything()
   Forecast {
     recovery: station.learner.recovery() else 0,
     sky: sun.visible_sky(station.now) else :overcast,
@@ -40,6 +39,7 @@ pub fn finish(station: Station, name: Name) -> Minute? {
   claim before Station.step(then, sky, recovery) { may_assume(station, then.now, sky, recovery) }
 
   var ahead = Forecast(station)
+  ahead.station.line.order_everything()
   for _ in 0..=horizon_days * day {
     herd = ahead.station.line.herd(name) else panic("the herd is in line")
     if herd.is_watered() { return ahead.station.now }
@@ -50,11 +50,32 @@ pub fn finish(station: Station, name: Name) -> Minute? {
 }
 
 // Returns the liters that a newcomer could drink at that time without waiting for the pump.
+//
+// Water that a herd hasn't ordered stays in the tank until then. If the herd were taken to drink it
+// sooner, the offer would count on the pump refilling a tank that may really be full.
 pub fn spare_liters_at(station: Station, arrival: Minute) -> Int {
   claim before Station.step(then, sky, recovery) { may_assume(station, then.now, sky, recovery) }
 
+  // The offer is what's spare on arrival, if no herd orders any more before then.
+  claim last spare_liters returned offer and offer == result
+  claim before spare_liters(then) {
+    then.now == max(station.now, arrival) and then.line.continues(station.line)
+  }
+
+  // **However late they order,** the offer fits beside the reserve and what the herds may yet
+  // order.
+  claim if result > 0 {
+    result * liter + reserve + station.line.total_unordered() <= tank_capacity + trough_capacity
+  }
+
   var ahead = Forecast(station)
-  while ahead.station.now < arrival { ahead.step() }
+  while ahead.station.now < arrival {
+    invariant station.now <= ahead.station.now <= max(station.now, arrival)
+    invariant ahead.station.line.continues(station.line)
+    invariant ahead.station.line.total_unordered() == station.line.total_unordered()
+
+    ahead.step()
+  }
 
   spare_liters(ahead.station)
 }

@@ -1,5 +1,6 @@
 import ./calendar { hour }
 import ./herds { Liters }
+import ./protocol { Journey }
 
 fn station_at(now: Minute, recovery: Recovery) -> Station {
   var station = Station(0)
@@ -113,4 +114,30 @@ test "an estimate looks exactly six days ahead" {
   station.line.announce("tuya", 30, 6 * day)
   expect finish(station, "bat") == 6 * day
   expect finish(station, "tuya") is none
+}
+
+// More sun, or an earlier order, also brings the pump's rests forward. So it may be resting at a
+// time when the forecast had it lift this much more.
+const one_pump_cycle = (waterworks.restart_level - waterworks.stop_level) / liter
+
+type Date = Int where 0 <= it < 1000
+
+test "an offer holds to within one cycle of the pump, whenever a herd in line orders" (
+  date: Date,
+  time: MinuteOfDay,
+  recovery: Recovery,
+  need: Liters,
+  journey: Journey,
+  delay: Journey,
+) {
+  var station = Station(date * day)
+  station.run_until(station.now + time, recovery)
+  station.line.announce("bat", need, station.now)
+  arrival = station.now + journey
+  offer = spare_liters_at(station, arrival)
+
+  station.run_until(min(station.now + delay, arrival), recovery)
+  station.line.order_everything()
+  station.run_until(arrival, recovery)
+  expect spare_liters_at(station, arrival) >= offer - one_pump_cycle
 }

@@ -52,6 +52,7 @@ pub fn Line.herd(self, name: Str) -> read Herd? { @herds.first_where(herd => her
 pub fn Line.thirst(self) -> Int { @herds.sum(herd => herd.need - herd.drunk) }
 
 pub spec fn Line.total_ordered(self) -> Int { @herds.sum(herd => herd.ordered) }
+pub spec fn Line.total_unordered(self) -> Int { @herds.sum(herd => herd.need - herd.ordered) }
 pub spec fn Line.total_drunk(self) -> Int { @herds.sum(herd => herd.drunk) }
 
 // What has been ordered, and not yet drunk.

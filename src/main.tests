@@ -256,3 +256,17 @@ test "replies to the longest names and numbers fit in a text message" {
     }
   })
 }
+
+test "the water on offer is still there if a herd in line orders late" {
+  with_server(speed: "60", () => {
+    wait(148s)
+    _ = send("HERD bat #1 400 sheep")
+    wait(192s)
+    expect send("WATER in 9h").starts_with("OK Tue 19:40 2460L to spare: 492 sheep")
+    wait(9m)
+    expect send("WATER").starts_with("OK Tue 19:40 2460L to spare: 492 sheep")
+
+    _ = send("FILL bat #2 2000")
+    expect send("HERD tuya #1 492 sheep").contains("done about Tue 22:09")
+  })
+}
