@@ -26,6 +26,41 @@ fn Forecast.step(edit self) {
   _ = @station.step(if @station.now < @midnight { @sky } else { :overcast }, @recovery)
 }
 
+fn Forecast.run_until(edit self, end: Minute) {
+  while @station.now < end {
+    invariant old @station.now <= @station.now <= max(old @station.now, end)
+    invariant @station.line.continues(old @station.line)
+    invariant @station.line.total_unordered() == old @station.line.total_unordered()
+
+    @step()
+  }
+}
+
+// Runs to `end`, with the herds behind that place in line ordering all they need after a delay.
+fn Forecast.with_late_orders(self, place: Size, delay: Int, end: Minute) -> Forecast {
+  var trial = copy self
+  trial.run_until(@station.now + delay)
+  trial.station.line.order_everything(from: place + 1)
+  trial.run_until(end)
+  trial
+}
+
+// Returns the worst that the herd in that place may find when it arrives. The later the others
+// drink, the less the pump can replace. So those ahead of it haven't ordered yet, and those behind
+// it, which will have to give way, have ordered as late as they could without getting less.
+fn Forecast.worst_on_arrival(self, place: Size, arrival: Minute) -> Forecast {
+  at_once = @with_late_orders(place, 0, arrival)
+  behind = @station.line.herds[place + 1..]
+  if behind.all(herd => herd.ordered == herd.need or herd.arrives >= arrival) { return at_once }
+
+  delay = (arrival - @station.now).partition_point(minutes => {
+    later = @with_late_orders(place, minutes + 1, arrival)
+    later.station.line.thirst() <= at_once.station.line.thirst()
+  })
+
+  @with_late_orders(place, delay, arrival)
+}
+
 // **Only what's been measured.** A forecast may count on the learned recovery, and on today's sky
 // once the sun is up. Any other day is overcast.
 spec fn may_assume(known: Station, at: Minute, sky: Sky, recovery: Recovery) -> Bool {
@@ -38,11 +73,12 @@ spec fn may_assume(known: Station, at: Minute, sky: Sky, recovery: Recovery) -> 
 pub fn finish(station: Station, name: Name) -> Minute? {
   claim before Station.step(then, sky, recovery) { may_assume(station, then.now, sky, recovery) }
 
-  var ahead = Forecast(station)
+  place = station.line.herds.find_where(herd => herd.name == name) else panic("the herd is in line")
+  arrival = max(station.line.herds[place].arrives, station.now)
+  var ahead = Forecast(station).worst_on_arrival(place, arrival)
   ahead.station.line.order_everything()
-  for _ in 0..=horizon_days * day {
-    herd = ahead.station.line.herd(name) else panic("the herd is in line")
-    if herd.is_watered() { return ahead.station.now }
+  while ahead.station.now <= station.now + horizon_days * day {
+    if ahead.station.line.herds[place].is_watered() { return ahead.station.now }
     ahead.step()
   }
 
@@ -69,14 +105,7 @@ pub fn spare_liters_at(station: Station, arrival: Minute) -> Int {
   }
 
   var ahead = Forecast(station)
-  while ahead.station.now < arrival {
-    invariant station.now <= ahead.station.now <= max(station.now, arrival)
-    invariant ahead.station.line.continues(station.line)
-    invariant ahead.station.line.total_unordered() == station.line.total_unordered()
-
-    ahead.step()
-  }
-
+  ahead.run_until(arrival)
   spare_liters(ahead.station)
 }
 

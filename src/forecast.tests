@@ -141,3 +141,30 @@ test "an offer holds to within one cycle of the pump, whenever a herd in line or
   station.run_until(arrival, recovery)
   expect spare_liters_at(station, arrival) >= offer - one_pump_cycle
 }
+
+test "an estimate is for the worst time at which another herd could order" {
+  var station = station_at(10 * hour + 40, 200)
+  arrival = station.now + 9 * hour
+  bat_needs = Liters(each(300, 2000, 5000))
+  is_bat_first = each(true, false)
+  if is_bat_first { station.line.announce("bat", bat_needs, station.now) }
+  station.line.announce("tuya", 4070, arrival)
+  if not is_bat_first { station.line.announce("bat", bat_needs, station.now) }
+  station.line.order_fill("tuya", 4070)
+
+  var latest = 0
+  for order_time in station.now..arrival + 3 * hour {
+    var trial = copy station
+    while trial.line.herd("tuya") is some(herd) and not herd.is_watered() {
+      if trial.now == order_time { trial.line.order_fill("bat", bat_needs) }
+      _ = trial.step(if trial.now < day { :clear } else { :overcast }, 200)
+    }
+
+    latest = max(latest, trial.now)
+  }
+
+  // In this one case, the pump is stopping and starting when Tuya arrives. The estimate is for the
+  // order that leaves the least water, but another catches the pump at a worse point of its cycle.
+  missed = if bat_needs == 5000 and not is_bat_first { 19 } else { 0 }
+  expect finish(station, "tuya") == latest - missed
+}

@@ -108,9 +108,9 @@ pub fn Line.order_fill(edit self, name: Name, liters: Liters) fails Refusal {
   herd.ordered += liters * liter
 }
 
-// For forecasts, which assume that every herd will drink its fill.
-pub fn Line.order_everything(edit self) {
-  for edit herd in @herds { herd.ordered = herd.need }
+// For forecasts, which assume that every herd from that place on will drink its fill.
+pub fn Line.order_everything(edit self, from: Size = 0) {
+  for edit herd in @herds[from..] { herd.ordered = herd.need }
 }
 
 // Cancels the herd's orders. What's already in the trough goes toward the next herd's.
