@@ -45,10 +45,10 @@ fn Forecast.with_late_orders(self, place: Size, delay: Int, end: Minute) -> Fore
   trial
 }
 
-// Returns the worst that the herd in that place may find when it arrives. The later the others
+// Runs until the herd in that place arrives, leaving it the least water. The later the others
 // drink, the less the pump can replace. So those ahead of it haven't ordered yet, and those behind
 // it, which will have to give way, have ordered as late as they could without getting less.
-fn Forecast.worst_on_arrival(self, place: Size, arrival: Minute) -> Forecast {
+fn Forecast.driest_on_arrival(self, place: Size, arrival: Minute) -> Forecast {
   at_once = @with_late_orders(place, 0, arrival)
   behind = @station.line.herds[place + 1..]
   if behind.all(herd => herd.ordered == herd.need or herd.arrives >= arrival) { return at_once }
@@ -59,6 +59,17 @@ fn Forecast.worst_on_arrival(self, place: Size, arrival: Minute) -> Forecast {
   })
 
   @with_late_orders(place, delay, arrival)
+}
+
+// Returns when the herd in that place is watered, if every herd now orders all that it needs.
+fn Forecast.finish(take self, place: Size, horizon: Minute) -> Minute? {
+  @station.line.order_everything()
+  while @station.now <= horizon {
+    if @station.line.herds[place].is_watered() { return @station.now }
+    @step()
+  }
+
+  none
 }
 
 // **Only what's been measured.** A forecast may count on the learned recovery, and on today's sky
@@ -75,14 +86,12 @@ pub fn finish(station: Station, name: Name) -> Minute? {
 
   place = station.line.herds.find_where(herd => herd.name == name) else panic("the herd is in line")
   arrival = max(station.line.herds[place].arrives, station.now)
-  var ahead = Forecast(station).worst_on_arrival(place, arrival)
-  ahead.station.line.order_everything()
-  while ahead.station.now <= station.now + horizon_days * day {
-    if ahead.station.line.herds[place].is_watered() { return ahead.station.now }
-    ahead.step()
-  }
+  horizon = station.now + horizon_days * day
+  if_late = try Forecast(station).driest_on_arrival(place, arrival).finish(place, horizon)
+  if arrival == station.now { return if_late }
 
-  none
+  // Prompt orders can be worse, if they leave the pump waiting for the well.
+  max(if_late, try Forecast(station).finish(place, horizon))
 }
 
 // Returns the liters that a newcomer could drink at that time without waiting for the pump.

@@ -168,3 +168,13 @@ test "an estimate is for the worst time at which another herd could order" {
   missed = if bat_needs == 5000 and not is_bat_first { 19 } else { 0 }
   expect finish(station, "tuya") == latest - missed
 }
+
+test "a herd's estimate allows for the others drinking early, while it's on its way" {
+  var station = station_at(6 * hour + 42, 50)
+  station.line.announce("tuya", 681, 14 * hour + 39)
+  station.line.announce("bat", 2606, 10 * hour + 10)
+  station.line.announce("dorj", 3059, 13 * hour + 28)
+  estimate = finish(station, "tuya")
+  station.line.order_everything()
+  expect estimate == finish(station, "tuya")
+}
