@@ -6,7 +6,9 @@
 // gauge's rounding errors cancel, apart from those of the first reading and the last.
 import bytes { Bytes }
 import ./calendar { hour }
-import ./waterworks { Recovery, centimeter, liter, max_recovery, rest_level, stop_level }
+import ./waterworks {
+  Milliliters, Recovery, centimeter, liter, max_recovery, rest_level, stop_level,
+}
 
 const full_drawdown = rest_level - stop_level
 
@@ -38,6 +40,21 @@ pub fn Learner.observe(edit self, before: Int, after: Int, pumped: Int) {
     @inflow /= 2
     @drawdown /= 2
   }
+}
+
+// Levels that round to the same millimeter teach the same, so nothing finer than the gauge is used.
+pub fn learns_only_from_the_gauge(
+  learner: Learner,
+  before: Milliliters,
+  after: Milliliters,
+  pumped: Milliliters,
+) -> Bool {
+  claim result
+
+  var exact = copy learner, rounded = copy learner
+  exact.observe(before, after, pumped)
+  rounded.observe((before + 500) / 1000 * 1000, (after + 500) / 1000 * 1000, pumped)
+  exact == rounded
 }
 
 // Returns none until the well has been drawn down for long enough to tell.

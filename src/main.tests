@@ -270,3 +270,11 @@ test "the water on offer is still there if a herd in line orders late" {
     expect send("HERD tuya #1 492 sheep").contains("done about Tue 22:09")
   })
 }
+
+test "until the well is measured, no reply depends on its true recovery" {
+  with_server(recovery: each("0", "2000"), () => {
+    expect send("STATUS").ends_with("recovery not known yet")
+    expect send("WATER in 48h").starts_with("OK Thu 05:00 4120L to spare")
+    expect send("HERD bat #1 1000 sheep").ends_with("no estimate until the well is measured")
+  })
+}

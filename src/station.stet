@@ -47,6 +47,14 @@ pub fn Station.step(edit self, sky: Sky, recovery: Recovery) -> Flows {
     @works.is_recovering and @works.well == old @works.well + result.seeped
   }
 
+  // **Only what's been measured.** The learner is shown the levels and the pump's meter.
+  claim before Learner.observe(_, first, second, metered) {
+    last Waterworks.run_pump(works, _) returned lifted
+      and first == old @works.well
+      and second == works.well
+      and metered == lifted
+  }
+
   // Time by itself orders nothing, and cancels nothing.
   claim @line.total_ordered() == old @line.total_ordered()
   claim @line.continues(old @line)
