@@ -278,3 +278,52 @@ test "until the well is measured, no reply depends on its true recovery" {
     expect send("HERD bat #1 1000 sheep").ends_with("no estimate until the well is measured")
   })
 }
+
+test "a fill that a power cut interrupts is finished, and its copy adds nothing" {
+  with_server(() => {
+    _ = send("HERD bat #1 300 sheep")
+    _ = send("FILL bat #2 900")
+    wait(each(5m, 15m))  // before and after the first save of its progress
+    power_loss()
+    start([])
+    expect send("FILL bat #2 900").starts_with("SEEN")
+    wait(30m)
+    expect_delivered(900)
+  })
+}
+
+test "an order between two saves counts from when it's made" {
+  with_server(() => {
+    wait(7m)
+    expect send("HERD bat #1 60 sheep in 10m").contains("done about Tue 05:27")
+  })
+}
+
+test "water that's left in the trough is on offer again" {
+  with_server(() => {
+    _ = send("HERD bat #1 100 sheep")
+    _ = send("FILL bat #2 500")
+    wait(5m)
+    _ = send("LEAVE bat #3")
+    expect send("STATUS").contains("tank 2300L, trough 50L")
+    expect send("WATER").starts_with("OK Tue 05:05 1810L to spare")
+  })
+}
+
+test "the status shows a cloudy day's sunshine" {
+  with_server(() => {
+    power_loss()
+    move_clock(56h)
+    start([])
+    expect send("STATUS").starts_with("OK Thu 13:00 sun 60%")
+  })
+}
+
+test "a request that's out of range is told why, and doesn't use up its number" {
+  with_server(() => {
+    expect send("HERD b/t #1 5 sheep") == "NO a name is one short word of letters, digits and -"
+    expect send("HERD bat #1 4001 sheep") == "NO a herd takes 1 to 20000L"
+    expect send("HERD bat #1 5 sheep in 49h") == "NO ask at most 48h ahead"
+    expect send("HERD bat #1 5 sheep").starts_with("OK bat #1")
+  })
+}
