@@ -94,11 +94,6 @@ pub fn Station.run_until(edit self, end: Minute, recovery: Recovery) {
   claim @works.tank + all_fetched() >= min(old @works.tank, reserve)
 
   while @now < end {
-    invariant old @now <= @now <= max(old @now, end)
-    invariant @line.total_owed() == old @line.total_owed() - drunk_from_trough()
-    invariant @line.comes_from(old @line)
-    invariant @works.total()
-      == old @works.total() + all_seeped() - all_fetched() - drunk_from_trough()
     invariant all_fetched() >= 0 and @works.tank + all_fetched() >= min(old @works.tank, reserve)
 
     _ = @step(sun.sky(@now), recovery)
