@@ -6,6 +6,10 @@
 - **Does announcing a herd reserve its water?** The spec promises only an estimate, so it doesn't,
   and a herd that never comes costs nobody a drink. But a herd that's announced later and arrives
   sooner can make an earlier estimate too hopeful.
+- **Should an estimate be a guarantee?** It isn't, since that would make most of them gloomier. It
+  can still be too hopeful in two ways. More sun, or an order at another time, shifts the pump's waits
+  for the well, and so can hold back up to 300 L until a wait ends, which may be hours or overnight.
+  And more sun or recovery than was assumed lets a herd that's behind mine drink more before I arrive.
 - **How big is the well?** The spec gives no sizes, so the ones here are ours, and so are the
   animals' needs.
 
@@ -31,6 +35,10 @@
 - Estimates are cautious. They assume that every herd orders all it needs, that a day which hasn't
   dawned will be overcast, and that a well which hasn't been measured doesn't refill. They look six
   days ahead.
+- Estimates allow for herds that order late. `WATER` doesn't count on the pump replacing water that
+  hasn't been ordered yet. A finishing time is the later of two: if the other herds order now, and if
+  they order at the last moment that still lets them drink before mine. It takes my own herd to have
+  ordered by the time it arrives.
 - The household draws 40 L at 07:00, 13:00 and 19:00, and may use its reserve. `WATER` sets one such
   draw aside.
 - The sun is up from 06:00 to 20:00 all year. A day is clear, cloudy or overcast, and the pump needs

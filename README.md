@@ -53,18 +53,44 @@ The controller works out the recovery from a level gauge and the pump's meter (s
 For an estimate, it runs a copy of the station ahead at that rate (src/forecast.stet).
 
 ## What's proved
-- The intake is always under at least 10 cm of water. Once the pump has stopped for low water, the
-  level doesn't fall until it has been back to the restart level (src/waterworks.stet).
-- Water goes to the trough only if the whole reserve is left in the tank (src/waterworks.stet).
-- An accepted fill orders exactly its liters. A refused order, or one whose name and number have been
-  seen before, changes nothing at the well. No number is ever forgotten (src/state.stet).
-- A herd never drinks more than was ordered for it. One that's owed water isn't dropped as idle, or
-  by an order in another name (src/herds.stet).
-- In each simulated minute, all the water is accounted for (src/station.stet).
-- The liters that `WATER` offers leave the reserve and enough for every herd in line, at the forecast
-  levels (src/forecast.stet).
+- **The intake** is always under at least 10 cm of water. Once the pump has stopped for low water,
+  the level doesn't fall until it has been back to the restart level. That's proved of each flow and
+  each simulated minute (src/waterworks.stet, src/station.stet).
+- **The reserve.** In a minute when the herds are sent water, by whatever tap, the whole reserve is
+  left in the tank. Over any length of time, only the household's draws can eat into it
+  (src/station.stet). That it draws just three times a day is only tested.
+- **Only once.** A new fill is accepted just when its herd has that much left to order, and adds
+  exactly its liters to that herd's order. A refused order, or one whose name and number have been
+  seen before, changes nothing at the well. A copy counts as accepted before just when that very
+  order was. No number is ever forgotten, and no order gets past this check (src/state.stet,
+  src/main.stet). These proofs start at the parsed order and end at its outcome.
+- **No fill is lost.** However much time passes, what the herds are owed falls only by what they
+  drink from the trough. No order takes it away, except a `LEAVE` in the herd's own name. A herd
+  never drinks more than was ordered for it (src/station.stet, src/state.stet, src/herds.stet).
+- **In turn.** Each time the trough runs, only the first herd that's there and is owed water drinks,
+  and it does drink unless nothing is left but the reserve (src/herds.stet). How fast it drinks, and
+  that a whole fill arrives in the end, are only tested.
+- **All the water is accounted for,** over any length of time (src/station.stet).
+- **Estimates use only what's been measured.** The recovery is learned from the gauge and the pump's
+  meter alone. Every minute of a forecast runs at that rate, or at none if it isn't known yet, and
+  under an overcast sky unless its day has dawned (src/learning.stet, src/station.stet,
+  src/forecast.stet).
+- **`WATER` offers nobody else's water.** Its liters leave the reserve and enough for every herd in
+  line, at the levels that are forecast if none of them orders any more before then
+  (src/forecast.stet). That the real levels will match is only tested.
+
+The proofs take it that the store's library works as it says, and that working out the learned rate
+doesn't panic. Only src/waterworks.stet is proved never to panic.
+
+## What's checked as it runs
+Each save is checked to change or remove no receipt, though that's proved too. A saved station is
+checked as it's read, for possible levels and orders.
 
 ## What's only tested
-Reading messages and wording replies; that orders and their numbers survive crashes, power cuts and a
-full disk; that ordered water does arrive, and in turn; how well the recovery is learned; and how good
-the forecasts are.
+- Reading messages, wording replies, the rate limit, and keeping in step with the clock.
+- That orders and their numbers survive crashes, power cuts and a full disk, and are confirmed only
+  once they're saved.
+- When an idle herd is forgotten, and how well the recovery is learned.
+- How good the estimates are: the six-day horizon, finishing times when another herd orders late, and
+  that an offer is no more than 300 L too high whenever a herd in line orders. An estimate isn't a
+  guarantee, and NOTES.md says when one can be too hopeful.
