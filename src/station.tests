@@ -38,3 +38,9 @@ test "the estimate follows a well that slows down while it's in use" {
   station.run_until(4 * day, 80)
   expect station.learner.recovery() == 80
 }
+
+test "a winter with no herds doesn't inflate the learned recovery" {
+  var station = Station(0)
+  station.run_until(150 * day, 163)
+  expect station.learner.recovery() is some(learned) and (learned - 163).abs() <= 1
+}
