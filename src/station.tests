@@ -44,3 +44,21 @@ test "a winter with no herds doesn't inflate the learned recovery" {
   station.run_until(150 * day, 163)
   expect station.learner.recovery() is some(learned) and (learned - 163).abs() <= 1
 }
+
+// Too high a rate promises water that won't come, so the bound on that side is the tighter.
+test "however much or little a well is used, its learned recovery doesn't drift" {
+  daily_liters = each(0, 20, 100, 500, 3000)
+  for recovery in 0..=waterworks.max_recovery by 40 {
+    var station = Station(0)
+    for days in 1..=60 {
+      if daily_liters > 0 and station.line.thirst() == 0 {
+        station.line.announce("bat", herds.Liters(daily_liters), station.now + 9 * hour)
+        station.line.order_everything()
+      }
+
+      station.run_until(days * day, recovery)
+      learned = station.learner.recovery() else panic("it's learned on the first day")
+      expect recovery - recovery / 100 - 1 <= learned <= recovery + 1
+    }
+  }
+}
