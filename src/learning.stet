@@ -2,18 +2,13 @@
 // gauge and a meter on the pump.
 //
 // Whatever the level gained, plus whatever was pumped out, must have seeped in. Inflow is in
-// proportion to drawdown, so the ratio of their sums gives the rate. Over a run of minutes the
-// gauge's rounding errors cancel, apart from those of the first reading and the last.
+// proportion to drawdown, so the ratio of their sums gives the rate. The gauge's rounding errors
+// cancel from one minute to the next, so no minute may be skipped, however little the level moves.
 import bytes { Bytes }
 import ./calendar { hour }
-import ./waterworks {
-  Milliliters, Recovery, centimeter, liter, max_recovery, rest_level, stop_level,
-}
+import ./waterworks { Milliliters, Recovery, liter, max_recovery, rest_level, stop_level }
 
 const full_drawdown = rest_level - stop_level
-
-// Nearer to rest than this, the level moves too slowly for the gauge.
-const min_drawdown = 10 * centimeter
 
 // The first estimate takes the equivalent of half an hour at full drawdown. At twelve hours' worth
 // the sums are halved, so that the estimate follows a well that changes.
@@ -32,10 +27,8 @@ fn gauge(level: Int) -> Int { (level + liter / 2) / liter * liter }
 
 // Takes the levels at the start and the end of a minute, and what was pumped during it.
 pub fn Learner.observe(edit self, before: Int, after: Int, pumped: Int) {
-  drawdown = rest_level - gauge(before)
-  if drawdown < min_drawdown { return }
   @inflow += gauge(after) - gauge(before) + pumped
-  @drawdown += drawdown
+  @drawdown += rest_level - gauge(before)
   if @drawdown >= max_evidence {
     @inflow /= 2
     @drawdown /= 2
