@@ -47,3 +47,9 @@ test "a fill is a whole number of liters" {
 
 expect parse("water") == :water(0) and parse("WATER in 3h") == :water(180)
 expect parse("WATER {each("3h", "please in 3h")}") fails :usage(:water)
+
+test "a name may be spelled with marks and joiners" {
+  // Turkish, Hindi, Nara and Badma in Mongolian script, and Persian.
+  name = each("İlhan", "राम", "ᠨᠠᠷ\u{180e}ᠠ", "ᠪᠠᠳ\u{180b}ᠮᠠ", "علی\u{200c}رضا")
+  expect parse("WHEN {name}") == :when(Name(unicode.name_key(name)))
+}
