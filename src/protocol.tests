@@ -53,3 +53,25 @@ test "a name may be spelled with marks and joiners" {
   name = each("İlhan", "राम", "ᠨᠠᠷ\u{180e}ᠠ", "ᠪᠠᠳ\u{180b}ᠮᠠ", "علی\u{200c}رضا")
   expect parse("WHEN {name}") == :when(Name(unicode.name_key(name)))
 }
+
+test "every letter is a name, and the same one whether or not it's typed in parts" {
+  for code in 0..=0x10_ffff {
+    letter = Char.of(u32(code)) else continue
+    if not unicode.is_letter(letter) { continue }
+    expect parse("WHEN {letter}") == parse("WHEN {unicode.nfd("{letter}")}")
+  }
+}
+
+// Unicode's own list of what attaches to a letter, for any script.
+test "whatever extends a letter may follow one, but isn't a name by itself" {
+  ranges = unicode.property_ranges(each("Combining_Mark", "Join_Control")) else panic("it's known")
+  for range in ranges.chunks(2) {
+    for code in range[0]..=range[1] {
+      mark = Char(u32(code))
+      expect parse("WHEN a{mark}") is :when(_)
+
+      // The Greek iota subscript is the one mark that's a letter when its case is ignored.
+      if mark != '\u{345}' { expect parse("WHEN {mark}") fails :bad_name }
+    }
+  }
+}
