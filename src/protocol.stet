@@ -63,8 +63,18 @@ fn parse_order(name: Str, number: Str, action: Action) -> Request? fails Unreada
 }
 
 fn parse_name(word: Str) -> Name fails Unreadable {
-  if not word.chars.all(c => unicode.is_letter(c) or c.is_digit() or c == '-') { fail :bad_name }
+  for i, c in word.char_list() {
+    is_allowed = unicode.is_letter(c) or c.is_digit() or c == '-' or (i > 0 and extends_letter(c))
+    if not is_allowed { fail :bad_name }
+  }
+
   Name.of(word) else fail :bad_name
+}
+
+// Accents, vowel signs, the two joiners, and the vowel separator of Mongolian script.
+fn extends_letter(c: Char) -> Bool {
+  unicode.category(c) is :nonspacing_mark | :spacing_mark | :enclosing_mark
+    or c is '\u{200c}' | '\u{200d}' | '\u{180e}'
 }
 
 // Reads words such as "120 sheep 8 horses", and returns what those animals drink.
