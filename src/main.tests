@@ -327,3 +327,17 @@ test "a request that's out of range is told why, and doesn't use up its number" 
     expect send("HERD bat #1 5 sheep").starts_with("OK bat #1")
   })
 }
+
+test "a finishing time doesn't count on water that a sunny morning gives to another herd" {
+  with_server(speed: "60", recovery: "70", () => {
+    wait(17m)  // until ten on Tuesday night
+    _ = send("HERD bat #1 180 sheep in 11h")
+    _ = send("HERD tuya #1 2000 sheep")
+    _ = send("FILL tuya #2 10000")
+    estimate = send("FILL bat #2 900")
+
+    wait(26m)  // until Wednesday is over
+    expect not send("WHEN bat").ends_with("all watered")
+    expect estimate.contains("done about Thu")
+  })
+}
