@@ -178,3 +178,32 @@ test "a herd's estimate allows for the others drinking early, while it's on its 
   station.line.order_everything()
   expect estimate == finish(station, "tuya")
 }
+
+// Bat's herd is on its way and has ordered. Tuya's is at the well, and hasn't ordered yet.
+fn two_herds(take station: Station, journey: Int, tuya_needs: Liters) -> Station {
+  bat_needs = Liters(each(900, 2500))
+  is_bat_first = each(true, false)
+  if not is_bat_first { station.line.announce("tuya", tuya_needs, station.now) }
+  station.line.announce("bat", bat_needs, station.now + journey)
+  if is_bat_first { station.line.announce("tuya", tuya_needs, station.now) }
+  station.line.order_fill("bat", bat_needs)
+  station
+}
+
+test "whatever the weather, a herd lacks at most one cycle of the pump at its finishing time" {
+  recovery = Recovery(each(30, 70, 200))
+  var station = station_at(each(0..10) * day + each(5, 22) * hour, recovery)
+  station = two_herds(station, each(0, 7, 11, 35) * hour, Liters(each(2000, 6000)))
+  estimate = finish(station, "bat") else {
+    expect recovery < 200 or station.learner.recovery() is none
+    return
+  }
+
+  station.run_until(min(station.now + each(0, 6) * hour, estimate), recovery)
+  station.line.order_everything()
+  station.run_until(estimate, recovery)
+
+  // A herd that was watered over a day ago has been forgotten.
+  lacking = station.line.herd("bat").map(herd => herd.need - herd.drunk) else 0
+  expect lacking <= one_pump_cycle * liter
+}
