@@ -9,22 +9,37 @@ import ./waterworks { Recovery, liter, reserve, tank_capacity, trough_capacity }
 // Within this many days, a weekday is enough to name the date.
 pub const horizon_days = 6
 
-type Forecast { station: Station, recovery: Recovery, sky: Sky, midnight: Minute }
+// A guess at the days that haven't dawned. They have this sky until that time, and are then
+// overcast.
+data Outlook { sky: Sky, until: Minute }
 
-// Where the controller doesn't know, it assumes the worst: an unmeasured well doesn't refill, and a
-// day that hasn't dawned is overcast.
-fn Forecast.new(take station: Station) -> Forecast {
+const always_overcast = Outlook { sky: :overcast, until: 0 }
+
+type Forecast {
+  station: Station,
+  recovery: Recovery,
+  today: Sky?,
+  midnight: Minute,
+  outlook: Outlook,
+}
+
+// A well that hasn't been measured is taken not to refill.
+fn Forecast.new(take station: Station, outlook: Outlook) -> Forecast {
   Forecast {
     recovery: station.learner.recovery() else 0,
-    sky: sun.visible_sky(station.now) else :overcast,
+    today: sun.visible_sky(station.now),
     midnight: (station.now.floor_div(day) + 1) * day,
+    outlook,
     station,
   }
 }
 
-fn Forecast.step(edit self) {
-  _ = @station.step(if @station.now < @midnight { @sky } else { :overcast }, @recovery)
+fn Forecast.sky(self) -> Sky {
+  if @station.now < @midnight and @today is some(seen) { return seen }
+  if @station.now < @outlook.until { @outlook.sky } else { :overcast }
 }
+
+fn Forecast.step(edit self) { _ = @station.step(@sky(), @recovery) }
 
 fn Forecast.run_until(edit self, end: Minute) {
   while @station.now < end {
@@ -73,25 +88,58 @@ fn Forecast.finish(take self, place: Size, horizon: Minute) -> Minute? {
 }
 
 // **Only what's been measured.** A forecast may count on the learned recovery, and on today's sky
-// once the sun is up. Any other day is overcast.
-spec fn may_assume(known: Station, at: Minute, sky: Sky, recovery: Recovery) -> Bool {
+// once the sun is up. Any other day is overcast, or follows the outlook.
+spec fn may_assume(
+  known: Station,
+  outlook: Outlook,
+  at: Minute,
+  sky: Sky,
+  recovery: Recovery,
+) -> Bool {
   has_dawned = at.floor_div(day) * day + 6 * hour < known.now
   recovery == (known.learner.recovery() else 0)
-    and (sky is :overcast or (has_dawned and sky == sun.sky(known.now)))
+    and (sky is :overcast
+      or (has_dawned and sky == sun.sky(known.now))
+      or (at < outlook.until and sky == outlook.sky))
 }
 
 // Returns when the last of a herd's animals will have drunk, or none if that's beyond the horizon.
 pub fn finish(station: Station, name: Name) -> Minute? {
-  claim before Station.step(then, sky, recovery) { may_assume(station, then.now, sky, recovery) }
+  // **No counting on the sun.** The answer allows for every day to come being overcast.
+  claim if result is some(at) {
+    any finish_under(_, _, outlook) returned some(time) {
+      outlook == always_overcast and time <= at
+    }
+  }
+
+  // Each forecast starts from the real station, and nothing looks at another day's weather.
+  claim before finish_under(start, place, _) {
+    start == station and start.line.herds[place].name == name
+  }
+
+  claim before sun.sky(at) { at == station.now }
+  claim never uses Station.step except [finish_under]
 
   place = station.line.herds.find_where(herd => herd.name == name) else panic("the herd is in line")
+  if_overcast = try finish_under(station, place, always_overcast)
+
+  // Sun can be worse, since the herds that are there sooner drink what the pump lifts.
+  sun_for_others = Outlook { sky: :clear, until: station.line.herds[place].arrives }
+  max(if_overcast, try finish_under(station, place, sun_for_others))
+}
+
+fn finish_under(station: Station, place: Size, outlook: Outlook) -> Minute? {
+  claim before Station.step(then, sky, recovery) {
+    may_assume(station, outlook, then.now, sky, recovery)
+  }
+
   arrival = max(station.line.herds[place].arrives, station.now)
   horizon = station.now + horizon_days * day
-  if_late = try Forecast(station).driest_on_arrival(place, arrival).finish(place, horizon)
+  if_late = try Forecast(station, outlook).driest_on_arrival(place, arrival).finish(place, horizon)
   if arrival == station.now { return if_late }
 
   // Prompt orders can be worse, if they leave the pump waiting for the well.
-  max(if_late, try Forecast(station).finish(place, horizon))
+  max(if_late, try Forecast(station, outlook).finish(place, horizon))
 }
 
 // Returns the liters that a newcomer could drink at that time without waiting for the pump.
@@ -99,7 +147,9 @@ pub fn finish(station: Station, name: Name) -> Minute? {
 // Water that a herd hasn't ordered stays in the tank until then. If the herd were taken to drink it
 // sooner, the offer would count on the pump refilling a tank that may really be full.
 pub fn spare_liters_at(station: Station, arrival: Minute) -> Int {
-  claim before Station.step(then, sky, recovery) { may_assume(station, then.now, sky, recovery) }
+  claim before Station.step(then, sky, recovery) {
+    may_assume(station, always_overcast, then.now, sky, recovery)
+  }
 
   // The offer is what's spare on arrival, if no herd orders any more before then.
   claim last spare_liters returned offer and offer == result
@@ -113,7 +163,7 @@ pub fn spare_liters_at(station: Station, arrival: Minute) -> Int {
     result * liter + reserve + station.line.total_unordered() <= tank_capacity + trough_capacity
   }
 
-  var ahead = Forecast(station)
+  var ahead = Forecast(station, always_overcast)
   ahead.run_until(arrival)
   spare_liters(ahead.station)
 }
