@@ -207,3 +207,11 @@ test "whatever the weather, a herd lacks at most one cycle of the pump at its fi
   lacking = station.line.herd("bat").map(herd => herd.need - herd.drunk) else 0
   expect lacking <= one_pump_cycle * liter
 }
+
+test "a herd that's alone at the well isn't late because the day is clear" {
+  var station = station_at(22 * hour, 30)
+  station.line.announce("bat", 4900, station.now)
+  estimate = finish(station, "bat") else panic("it's within the horizon")
+  expect water(edit station, "bat", 4900, 30) <= estimate
+  expect sun.sky(station.now) is :clear
+}
