@@ -215,3 +215,18 @@ test "a herd that's alone at the well isn't late because the day is clear" {
   expect water(edit station, "bat", 4900, 30) <= estimate
   expect sun.sky(station.now) is :clear
 }
+
+test "if the days to come are alike and herds order promptly, a herd is done by its finishing time" {
+  recovery = Recovery(each(30, 70, 200))
+  var station = station_at(22 * hour, recovery)
+  station = two_herds(station, each(0, 11, 35) * hour, Liters(200 * each(1..40)))
+  estimate = finish(station, "bat") else {
+    expect recovery < 200
+    return
+  }
+
+  sky = each(Sky.all)
+  station.line.order_everything()
+  while station.now < estimate { _ = station.step(sky, recovery) }
+  expect station.line.herd("bat") is some(herd) and herd.is_watered()
+}
