@@ -13,7 +13,7 @@ pub const horizon_days = 6
 // overcast.
 data Outlook { sky: Sky, until: Minute }
 
-const always_overcast = Outlook { sky: :overcast, until: 0 }
+fn always(sky: Sky) -> Outlook { Outlook { sky, until: Int.max_value() } }
 
 type Forecast {
   station: Station,
@@ -105,10 +105,10 @@ spec fn may_assume(
 
 // Returns when the last of a herd's animals will have drunk, or none if that's beyond the horizon.
 pub fn finish(station: Station, name: Name) -> Minute? {
-  // **No counting on the sun.** The answer allows for every day to come being overcast.
-  claim if result is some(at) {
-    any finish_under(_, _, outlook) returned some(time) {
-      outlook == always_overcast and time <= at
+  // **Any sky.** The answer allows for the days to come being all clear, cloudy or overcast.
+  claim every sky: Sky {
+    if result is some(at) {
+      any finish_under(_, _, outlook) returned some(time) { outlook == always(sky) and time <= at }
     }
   }
 
@@ -121,11 +121,16 @@ pub fn finish(station: Station, name: Name) -> Minute? {
   claim never uses Station.step except [finish_under]
 
   place = station.line.herds.find_where(herd => herd.name == name) else panic("the herd is in line")
-  if_overcast = try finish_under(station, place, always_overcast)
 
-  // Sun can be worse, since the herds that are there sooner drink what the pump lifts.
+  // Overcast isn't always the worst. More sun can stop the pump for low water sooner, and lets the
+  // herds that are at the well drink more before this one arrives.
   sun_for_others = Outlook { sky: :clear, until: station.line.herds[place].arrives }
-  max(if_overcast, try finish_under(station, place, sun_for_others))
+  var latest = station.now
+  for outlook in [always(:overcast), always(:cloudy), always(:clear), sun_for_others] {
+    latest = max(latest, try finish_under(station, place, outlook))
+  }
+
+  latest
 }
 
 fn finish_under(station: Station, place: Size, outlook: Outlook) -> Minute? {
@@ -148,7 +153,7 @@ fn finish_under(station: Station, place: Size, outlook: Outlook) -> Minute? {
 // sooner, the offer would count on the pump refilling a tank that may really be full.
 pub fn spare_liters_at(station: Station, arrival: Minute) -> Int {
   claim before Station.step(then, sky, recovery) {
-    may_assume(station, always_overcast, then.now, sky, recovery)
+    may_assume(station, always(:overcast), then.now, sky, recovery)
   }
 
   // The offer is what's spare on arrival, if no herd orders any more before then.
@@ -163,7 +168,7 @@ pub fn spare_liters_at(station: Station, arrival: Minute) -> Int {
     result * liter + reserve + station.line.total_unordered() <= tank_capacity + trough_capacity
   }
 
-  var ahead = Forecast(station, always_overcast)
+  var ahead = Forecast(station, always(:overcast))
   ahead.run_until(arrival)
   spare_liters(ahead.station)
 }

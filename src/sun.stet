@@ -30,7 +30,7 @@ pub fn shine(at: Minute, under: Sky) -> Percent {
   under.peak * 4 * (time - sunrise) * (sunset - time) / (daylight * daylight)
 }
 
-// This is why a forecast takes an unknown day to be overcast.
+// This is why WATER takes an unknown day to be overcast.
 pub proof fn overcast_is_dimmest(at: Minute, under: Sky) {
   claim shine(at, :overcast) <= shine(at, under)
 }
