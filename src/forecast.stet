@@ -108,7 +108,9 @@ pub fn finish(station: Station, name: Name) -> Minute? {
   // **Any sky.** The answer allows for the days to come being all clear, cloudy or overcast.
   claim every sky: Sky {
     if result is some(at) {
-      any finish_under(_, _, outlook) returned some(time) { outlook == always(sky) and time <= at }
+      any finish_under(_, _, outlook) returned some(time) {
+        outlook.sky == sky and time <= at <= outlook.until
+      }
     }
   }
 
@@ -138,6 +140,13 @@ fn finish_under(station: Station, place: Size, outlook: Outlook) -> Minute? {
     may_assume(station, outlook, then.now, sky, recovery)
   }
 
+  // From tomorrow on, the outlook isn't only allowed but followed.
+  claim before Station.step(then, sky, _) {
+    if then.now.floor_div(day) > station.now.floor_div(day) and then.now < outlook.until {
+      sky == outlook.sky
+    }
+  }
+
   arrival = max(station.line.herds[place].arrives, station.now)
   horizon = station.now + horizon_days * day
   if_late = try Forecast(station, outlook).driest_on_arrival(place, arrival).finish(place, horizon)
@@ -153,7 +162,7 @@ fn finish_under(station: Station, place: Size, outlook: Outlook) -> Minute? {
 // sooner, the offer would count on the pump refilling a tank that may really be full.
 pub fn spare_liters_at(station: Station, arrival: Minute) -> Int {
   claim before Station.step(then, sky, recovery) {
-    may_assume(station, always(:overcast), then.now, sky, recovery)
+    may_assume(station, Outlook { sky: :overcast, until: 0 }, then.now, sky, recovery)
   }
 
   // The offer is what's spare on arrival, if no herd orders any more before then.
