@@ -8,6 +8,7 @@ import tasks
 import server/saved_state
 import ./calendar { Speed }
 import ./controller { Controller }
+import ./forecast
 import ./herds { Line }
 import ./state { State, database }
 import ./talk
@@ -17,6 +18,9 @@ import ./waterworks { Recovery }
 claim never uses Line.announce except [State.submit]
 claim never uses Line.order_fill except [State.submit]
 claim never uses Line.leave except [State.submit]
+
+// Only a forecast, which works on a copy, orders water that nobody asked for.
+claim never uses Line.order_everything except [forecast.finish]
 
 // Simulates a solar well, and answers herders' messages over UDP.
 data Options is cli.Cli {
