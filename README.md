@@ -72,12 +72,15 @@ For an estimate, it runs a copy of the station ahead at that rate (src/forecast.
   that a whole fill arrives in the end, are only tested.
 - **All the water is accounted for,** over any length of time (src/station.stet).
 - **Estimates use only what's been measured.** The recovery is learned from the gauge and the pump's
-  meter alone. Every minute of a forecast runs at that rate, or at none if it isn't known yet, and
-  under an overcast sky unless its day has dawned (src/learning.stet, src/station.stet,
-  src/forecast.stet).
+  meter alone. Every minute of a forecast runs at that rate, or at none if it isn't known yet
+  (src/learning.stet, src/station.stet, src/forecast.stet).
+- **Estimates don't count on the weather.** `WATER` takes a day that hasn't dawned to be overcast. A
+  finishing time is no sooner than the forecasts for clear, cloudy and overcast days to come
+  (src/forecast.stet). That each of those forecasts finds the right time is only tested.
 - **`WATER` offers nobody else's water.** Its liters leave the reserve and enough for every herd in
   line, at the levels that are forecast if none of them orders any more before then
-  (src/forecast.stet). That the real levels will match is only tested.
+  (src/forecast.stet). That it offers all the rest, and that the real levels will match, are only
+  tested.
 
 The proofs take it that the store's library works as it says, and that working out the learned rate
 doesn't panic. Only src/waterworks.stet is proved never to panic.
@@ -90,7 +93,9 @@ checked as it's read, for possible levels and orders.
 - Reading messages, wording replies, the rate limit, and keeping in step with the clock.
 - That orders and their numbers survive crashes, power cuts and a full disk, and are confirmed only
   once they're saved.
-- When an idle herd is forgotten, and how well the recovery is learned.
-- How good the estimates are: the six-day horizon, finishing times when another herd orders late, and
-  that an offer is no more than 300 L too high whenever a herd in line orders. An estimate isn't a
+- That `HERD` puts a herd at the end of the line, that `LEAVE` takes it out, and when an idle herd is
+  forgotten.
+- How well the recovery is learned, and that it doesn't drift over months.
+- How good the estimates are: the six-day horizon, and that an offer or a finishing time counts on
+  at most 300 L too much, whatever the weather and whenever a herd in line orders. An estimate isn't a
   guarantee, and NOTES.md says when one can be too hopeful.
