@@ -1,8 +1,8 @@
 // These tests run the real main on a simulated network, disk and clock.
 import tasks
 import server/scenarios {
-  checkpoint, move_clock, power_loss, send_sigterm, set_disk_fault, start, udp_connect_to, wait,
-  write_bytes,
+  becomes_true, checkpoint, move_clock, power_loss, send_sigterm, set_disk_fault, start,
+  udp_connect_to, wait, write_bytes,
 }
 
 with scenarios
@@ -115,7 +115,12 @@ test "different fills that arrive together can't add up to more than the herd ne
 test "whatever fails, a confirmed fill is kept, and a repeated one is delivered once" {
   with_server(() => {
     _ = send("HERD bat #1 100 sheep")
-    first = simulate(() => send("FILL bat #2 90"))
+
+    // This phone isn't used again, since the network may leave a second reply waiting for it.
+    first = simulate(() => send("FILL bat #2 90", "first phone"))
+
+    // After a crash, a datagram is lost if it comes before the server listens again.
+    expect becomes_true(10s, () => send("STATUS").starts_with("OK"))
     second = send("FILL bat #2 90", "another phone")
     expect second.starts_with("SEEN") or (second.starts_with("OK") and not first.starts_with("OK"))
 
