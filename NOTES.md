@@ -1,42 +1,37 @@
 # Notes
 
 ## Open questions
-- **Should callers sign in?** The spec doesn't ask for it, so a name is taken on trust. Anyone who
-  can reach the port can order or cancel in anyone's name. They can also fill the line with made-up
-  herds, which shuts out real ones for three days, and then ask for estimates in a burst that keeps
-  the server busy for some 20 seconds.
-- **Does announcing a herd reserve its water?** The spec promises only an estimate, so it doesn't,
-  and nor does a fill. A herd that's announced later and arrives sooner drinks first, which can make
-  an earlier estimate hours too hopeful. `WATER` does set every announced herd's water aside, so one
-  large herd that never comes makes it offer nothing until that herd is forgotten.
-- **Should an estimate be a guarantee?** It isn't, since that would make most of them gloomier. It
-  can still be too hopeful in two ways.
-  - Weather that the forecast didn't try, or an order at another time, shifts the pump's waits for
-    the well. That can hold back up to 300 L until a wait ends, which at a slow well can take a day.
-    If a herd that's ahead in line arrives meanwhile, mine waits for that one too.
-  - A well that slows down is overrated until it has been measured again. That takes two or three
-    days while herds use it, and about two weeks while only the household does.
-- **Should the well follow the computer's clock while it runs?** It reads the date only at startup,
-  so a clock that jumps can't disturb it. But if the clock is corrected later, every time in a reply
-  is off by that much until a restart. And a well that has run ahead, by `--speed` or a wrong date,
-  stays ahead.
-- **How big is the well?** The spec gives no sizes, so the ones here are ours, and so are the
-  animals' needs.
+- **May a herd from which nothing is held empty the trough while the tank is below the reserve?**
+  The ticket's limit on drinking, read alone, would stop it. But a well where nobody books has to
+  answer as before, and a booking may hold nothing from a herd ahead of it. So it may, and that limit
+  applies only while something is held from the herd.
 
 ## Rules that must always hold
 1. The pump never uncovers its intake, whatever is ordered. Once it has stopped for low water, it
    waits until the well has recovered.
 2. The household's reserve is never sent to the trough.
-3. If I send a fill again, its liters are still delivered only once, even after a power cut.
-4. A fill that I was told is accepted isn't lost, and my herd gets no more than I ordered.
+3. If I send a fill or a booking again, its liters are still delivered only once, even after a power
+   cut.
+4. A fill or a booking that I was told is accepted isn't lost, and my herd gets no more than I
+   ordered.
 5. No water appears or vanishes between the well and the animals.
 6. Estimates come from what the controller has measured, and never count the household's reserve
    or another herd's water as mine.
+7. No herd behind mine in line ever drinks water that's held for me, whatever it orders and whenever
+   it comes, even after a power cut.
+8. My booking holds nothing from a herd that was in line before me, or from the household.
 
 ## Other rules
 - Of the herds that are at the well and have water on order, the first announced drinks first. A herd
   is taken to arrive when it said it would.
 - A fill needs an announced herd, and a herd's fills can't add up to more than it needs.
+- A booking joins the end of the line and orders all its water, in one step. It holds from 24 hours
+  before its herd arrives, that minute included, until the herd is watered or leaves.
+- What's held from a herd depends on the last holding booking ahead of it in line, and is nothing if
+  there's none. It's what's ordered and not yet drunk, for that booking and every herd ahead of that
+  booking, up to 4,000 L, and then 120 L more for a day of the household's draws.
+- If water is held from the herd whose turn it is, it drinks only what leaves that water and the
+  reserve in the tank and trough together. The tank sends only what leaves as much in the tank.
 - A name has one herd at a time. To change it, leave and announce it again, at the end of the line.
 - A herd with nothing on order is forgotten a day after it arrived or last drank.
 - Water that a herd leaves in the trough goes toward the next herd's order.
@@ -44,6 +39,10 @@
   be read doesn't. Numbers are remembered for good, and if they fill the memory, new orders get `RETRY`.
 - Estimates are cautious. They assume that every herd orders all it needs, and that a well which
   hasn't been measured doesn't refill. They look six days ahead.
+- Every forecast allows for holds, including those that start or end on the way. `WATER` sets aside
+  what every herd in line still needs, booked or not, but not a hold's extra 120 L.
+- `ASK` changes nothing. It gives the time that `BOOK` would give under a new name, and the first
+  minute, from the herd's arrival to 48 hours from now, for which `WATER` would offer its need.
 - For the days that haven't dawned, `WATER` assumes an overcast sky. A finishing time is the latest
   of four outlooks: all clear, all cloudy, all overcast, and clear until my herd arrives and then
   overcast.
@@ -64,3 +63,22 @@
   hyphens.
 - An address may send 500 messages at once, and then 10 a second. More get no reply, and nor does a
   datagram that's too long or doesn't begin with a known word.
+
+### Stated limits
+- **Only a booking reserves water.** Without one, a herd that's announced later and arrives sooner
+  drinks first, which can make an earlier estimate hours too hopeful. `WATER` does set every
+  announced herd's water aside, so one large herd that never comes makes it offer nothing until that
+  herd is forgotten.
+- **Nobody signs in.** Anyone who can reach the port can order or cancel in anyone's name. They can
+  also fill the line with made-up herds, which shuts out real ones for three days, and then ask for
+  estimates in a burst that keeps the server busy for some 20 seconds.
+- **An estimate is no guarantee, even for a booking.** It can be too hopeful in two ways.
+  - Weather that the forecast didn't try, or an order at another time, shifts the pump's waits for
+    the well. That can hold back up to 300 L until a wait ends, which at a slow well can take a day.
+    If a herd that's ahead in line arrives meanwhile, mine waits for that one too.
+  - A well that slows down is overrated until it has been measured again. That takes two or three
+    days while herds use it, and about two weeks while only the household does.
+- **The date is read only at startup,** so a clock that jumps can't disturb the well. If the clock is
+  corrected later, every time in a reply is off by that much until a restart. And a well that has run
+  ahead, by `--speed` or a wrong date, stays ahead.
+- **The sizes are fixed,** as README.md gives them, and so are the animals' needs.
