@@ -346,3 +346,21 @@ test "a finishing time doesn't count on water that a sunny morning gives to anot
     expect estimate.contains("done about Thu")
   })
 }
+
+// The last build without bookings wrote this folder, at 09:10 on Friday 8 January 2027.
+const before_bookings = embed "../test/before-bookings/"
+
+test "data from before bookings opens, with no herd booked and every number remembered" {
+  scenarios.run(main, autostart: false, settings: ["--listen", "127.0.0.1:8090"], () => {
+    for (name, contents) in before_bookings { scenarios.write_file("data/{name}", contents) }
+    move_clock(Moment.from_seconds(1_799_370_600) - Clock.now())
+    start([])
+    progress = "need 1500L, ordered 1500L, drunk 0L, done about Fri 13:00"
+    expect send("HERD bat #1 300 sheep in 3h") == "SEEN bat #1 {progress}"
+    expect send("FILL bat #2 1500") == "SEEN bat #2 {progress}"
+    expect send("HERD tuya #1 1 goat") == "NO tuya #1 was another message; use a new number next"
+    expect send("HERD dorj #1 5 camels") == "SEEN dorj #1 not in line"
+    expect send("LEAVE dorj #2") == "SEEN dorj #2 not in line"
+    expect send("STATUS").ends_with("tank 2500L, trough 0L, recovery not known yet")
+  })
+}
