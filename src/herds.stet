@@ -22,6 +22,7 @@ pub type Herd {
   pub readonly need: Int,
   pub readonly ordered: Int = 0,
   pub readonly drunk: Int = 0,
+  pub readonly is_booked: Bool = false,
   idle_since: Minute,  // when it arrived, or last drank
 }
   // **No more than ordered.** A herd drinks only what was ordered for it.
@@ -88,14 +89,24 @@ spec fn Line.keeps_others(self, before: Line, name: Name) -> Bool {
 }
 
 // A herd that has been watered may come again, and then joins the end of the line.
+fn Line.join(edit self, take newcomer: Herd) fails Refusal {
+  if @herd(newcomer.name) is some(herd) and not herd.is_watered() { fail :already_announced }
+  if @herds.count(herd => herd.name != newcomer.name) >= max_herds { fail :line_full }
+  @herds.retain(herd => herd.name != newcomer.name)
+  @herds.push(newcomer)
+}
+
 pub fn Line.announce(edit self, name: Name, need: Liters, arrives: Minute) fails Refusal {
   claim every herd in old @herds { herd.is_watered() or @herds.has(herd) }
   claim @total_owed() <= old @total_owed()
 
-  if @herd(name) is some(herd) and not herd.is_watered() { fail :already_announced }
-  if @herds.count(herd => herd.name != name) >= max_herds { fail :line_full }
-  @herds.retain(herd => herd.name != name)
-  @herds.push(Herd { name, arrives, need: need * liter, idle_since: arrives })
+  @join(Herd { name, arrives, need: need * liter, idle_since: arrives })
+}
+
+// Announces a herd and orders all its water, in one step.
+pub fn Line.book(edit self, name: Name, liters: Liters, arrives: Minute) fails Refusal {
+  need = liters * liter
+  @join(Herd { name, arrives, need, ordered: need, is_booked: true, idle_since: arrives })
 }
 
 pub fn Line.order_fill(edit self, name: Name, liters: Liters) fails Refusal {

@@ -33,6 +33,7 @@ test "the line has a limit" {
   var line = Line()
   for i in 0..max_herds { line.announce("herd-{i}", 1, 0) }
   expect line.announce("late", 1, 0) fails :line_full
+  expect line.book("late", 1, 0) fails :line_full
 }
 
 test "water that a herd leaves in the trough goes to the next one" {

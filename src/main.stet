@@ -16,6 +16,7 @@ import ./waterworks { Recovery }
 
 // No order gets past the check of its number.
 claim never uses Line.announce except [State.submit]
+claim never uses Line.book except [State.submit]
 claim never uses Line.order_fill except [State.submit]
 claim never uses Line.leave except [State.submit]
 

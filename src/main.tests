@@ -10,10 +10,13 @@ with scenarios
 // Tuesday 1 June 2027 at 05:00 in Ulaanbaatar, an hour before sunrise.
 const before_dawn = Moment.from_seconds(1_811_797_200)
 
-fn with_server(speed: Str = "1", recovery: Str = "200", scenario: fn()) {
+// 21:00 on the Monday before, when the sun has set.
+const after_dusk = before_dawn - 8h
+
+fn with_server(speed: Str = "1", recovery: Str = "200", at: Moment = before_dawn, scenario: fn()) {
   settings = ["--listen", "127.0.0.1:8090", "--speed", speed, "--recovery", recovery]
   scenarios.run(main, autostart: false, settings: settings, () => {
-    move_clock(before_dawn - Clock.now())
+    move_clock(at - Clock.now())
     start([])
     scenario()
   })
@@ -251,6 +254,7 @@ test "replies to the longest names and numbers fit in a text message" {
       "HERD {name} #{Int.max_value()} 4000 sheep",
       "FILL {name} #{Int.max_value() - 1} 20000",
       "FILL {name} #{Int.max_value() - 2} 20000",
+      "BOOK {"b".repeat(32)} #{Int.max_value()} 4000 sheep",
       "WHEN {name}",
       "WATER in 48h",
       "STATUS",
@@ -358,9 +362,61 @@ test "data from before bookings opens, with no herd booked and every number reme
     progress = "need 1500L, ordered 1500L, drunk 0L, done about Fri 13:00"
     expect send("HERD bat #1 300 sheep in 3h") == "SEEN bat #1 {progress}"
     expect send("FILL bat #2 1500") == "SEEN bat #2 {progress}"
+    expect send("BOOK bat #1 300 sheep in 3h").starts_with("NO bat #1 was another message")
     expect send("HERD tuya #1 1 goat") == "NO tuya #1 was another message; use a new number next"
     expect send("HERD dorj #1 5 camels") == "SEEN dorj #1 not in line"
     expect send("LEAVE dorj #2") == "SEEN dorj #2 not in line"
     expect send("STATUS").ends_with("tank 2500L, trough 0L, recovery not known yet")
+  })
+}
+
+test "a booking orders all of a herd's water once, even after a power cut" {
+  with_server(at: after_dusk, () => {
+    progress = "bat #1 booked, need 1500L, ordered 1500L, drunk 0L, done about Tue 00:50"
+    expect send("BOOK bat #1 300 sheep in 3h") == "OK {progress}"
+    power_loss()
+    start([])
+    expect send("BOOK bat #1 300 sheep in 3h") == "SEEN {progress}"
+    expect send("HERD bat #1 300 sheep in 3h")
+      == "NO bat #1 was another message; use a new number next"
+    expect send("FILL bat #2 1L")
+      == "NO bat #2 that's more than your herd still needs; use a new number next"
+
+    wait(5h)
+    expect send("BOOK bat #1 300 sheep in 3h").starts_with("SEEN")
+    wait(1h)
+    expect_delivered(1500)
+  })
+}
+
+test "a booking is refused as a herd is, and lasts for one visit" {
+  with_server(() => {
+    expect send("BOOK") == "NO write it like: BOOK name #1 120 sheep 8 horses in 3h"
+    _ = send("HERD bat #1 1 cow")
+    refusal = "NO bat #2 your herd is already in line; use a new number next"
+    expect send("BOOK bat #2 1 cow") == refusal
+    expect send("FILL bat #3 30").starts_with("OK bat #3 need 30L")
+    wait(1m)
+    expect send("BOOK bat #2 1 cow") == refusal
+    expect send("BOOK bat #4 1 cow").starts_with("OK bat #4 booked, need 30L")
+    wait(1m)
+    expect send("HERD bat #5 1 cow").starts_with("OK bat #5 need 30L, ordered 0L")
+  })
+}
+
+test "whatever fails, copies of a booking that arrive together deliver it once" {
+  with_server(() => {
+    booking = "BOOK bat #1 3 cows"
+    replies = simulate(() => tasks.map_index(3, i => send(booking, "phone-{i}")))
+    expect replies.count(reply => reply.starts_with("OK")) <= 1
+    was_confirmed = replies.any(reply => reply.starts_with("OK") or reply.starts_with("SEEN"))
+
+    power_loss()
+    move_clock(15m)
+    start([])
+    again = send(booking)
+    expect again.starts_with("SEEN") or (again.starts_with("OK") and not was_confirmed)
+    wait(5m)
+    expect_delivered(90)
   })
 }

@@ -6,6 +6,7 @@ import ./herds { Liters, Name }
 
 pub table Verb | usage: Str {
   herd         | "HERD name #1 120 sheep 8 horses in 3h"
+  book         | "BOOK name #1 120 sheep 8 horses in 3h"
   fill         | "FILL name #2 500L"
   leave        | "LEAVE name #3"
   when         | "WHEN name"
@@ -18,7 +19,11 @@ pub const max_journey = 48 * hour
 // The minutes until a herd arrives.
 pub type Journey = Int where 0 <= it <= max_journey
 
-pub type Action = announce(need: Liters, journey: Journey) | fill(Liters) | leave
+pub type Action =
+  | announce(need: Liters, journey: Journey)
+  | fill(Liters)
+  | leave
+  | book(need: Liters, journey: Journey)
 
 // A message that changes something. Its sender numbers it, so that a repeat can be recognized.
 pub data Order { name: Name, number: Int, action: Action }
@@ -40,6 +45,10 @@ fn parse_arguments(verb: Verb, words: [Str]) -> Request? fails Unreadable {
     (:herd, [name, number, _, _, ..]) => {
       (counts, journey) = try split_journey(words[2..])
       parse_order(name, number, :announce(try parse_need(counts), journey))
+    }
+    (:book, [name, number, _, _, ..]) => {
+      (counts, journey) = try split_journey(words[2..])
+      parse_order(name, number, :book(try parse_need(counts), journey))
     }
     (:fill, [name, number, amount]) => {
       liters =

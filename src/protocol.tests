@@ -26,6 +26,7 @@ test "a malformed herd is refused" {
     "bat #1 5 sheep 3",
   )
   expect parse("HERD {rest}") fails :usage(:herd)
+  expect parse("BOOK {rest}") fails :usage(:book)
 }
 
 expect parse("HERD {each("a/b", "a".repeat(33))} #1 5 sheep") fails :bad_name
@@ -37,6 +38,14 @@ test "a herd may be up to two days away" {
   expect parse("HERD bat #1 2 cows in 48h") == order("bat", 1, :announce(60, 2880))
   expect parse("HERD bat #1 2 cows in {each("2881m", "9223372036854775807h")}") fails :too_far
   expect parse("HERD bat #1 2 cows in {each("", "3", "h", "-1h")}") fails :usage(:herd)
+}
+
+test "a booking has a herd's forms and limits" {
+  expect parse("BOOK bat #1 120 sheep 8 horses") == order("bat", 1, :book(880, 0))
+  expect parse("book Bat #2 4000 sheep in 48h") == order("bat", 2, :book(20_000, 2880))
+  expect parse("BOOK bat #1 {each(0, 4001)} sheep") fails :liters_out_of_range
+  expect parse("BOOK bat #1 2 cows in 2881m") fails :too_far
+  expect parse("BOOK b/t #1 2 cows") fails :bad_name
 }
 
 test "a fill is a whole number of liters" {

@@ -41,7 +41,8 @@ fn progress(station: Station, name: Name) -> Text {
   herd = station.line.herd(name) else return "not in line"
   amounts =
     "need {herd.need / liter}L, ordered {herd.ordered / liter}L, drunk {herd.drunk / liter}L"
-  "{amounts}, {estimate(station, herd)}"
+  booked = if herd.is_booked { "booked, " } else { "" }
+  "{booked}{amounts}, {estimate(station, herd)}"
 }
 
 pub fn when(station: Station, name: Name) -> Text { "OK {name} {progress(station, name)}" }

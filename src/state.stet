@@ -79,8 +79,9 @@ pub fn State.submit(edit self, order: Order) -> Outcome {
     }
   }
 
-  // Nothing but a fill orders water, and no order moves any.
-  claim order.action is :fill(_) or @station.line.total_owed() <= old @station.line.total_owed()
+  // Nothing but a fill or a booking orders water, and no order moves any.
+  claim order.action is :fill(_) | :book(_, _)
+    or @station.line.total_owed() <= old @station.line.total_owed()
   claim @station.works == old @station.works
 
   // **No fill is lost.** A herd that's owed water keeps its orders, unless it leaves.
@@ -110,6 +111,7 @@ fn carry_out(edit line: Line, order: Order, now: Minute) -> Refusal? {
   {
     match order.action {
       :announce(need, journey) => line.announce(order.name, need, now + journey)
+      :book(need, journey) => line.book(order.name, need, now + journey)
       :fill(liters) => line.order_fill(order.name, liters)
       :leave => line.leave(order.name)
     }
