@@ -1,7 +1,7 @@
 // The herds that have been announced, in the order that they get their turn at the trough.
 import bytes { Bytes }
 import ./calendar { Minute, day }
-import ./waterworks { Waterworks, liter, reserve }
+import ./waterworks { Milliliters, Waterworks, liter, reserve }
 
 // These quotas are far more than one well can serve.
 pub const max_herds = 200
@@ -9,6 +9,12 @@ pub const max_liters = 20_000
 
 // What the animals that fit around the trough drink in a minute.
 const drinking_flow = 30 * liter
+
+// A hold counts no more orders than this, so that the pump has room to work.
+const max_held_orders = 4000 * liter
+
+// A hold also covers a day of the household's draws.
+const household_margin = 120 * liter
 
 pub type Name = Text where 1 <= it.size <= 32
 pub type Liters = Int where 1 <= it <= max_liters
@@ -43,6 +49,11 @@ fn Herd.due(self, now: Minute) -> Int {
   if now < @arrives { 0 } else { @ordered - @drunk }
 }
 
+// A booking holds from a day before its herd arrives, until the herd is watered.
+fn Herd.is_holding(self, now: Minute) -> Bool {
+  @is_booked and @arrives - now <= day and not @is_watered()
+}
+
 spec fn Herd.is_waiting(self, now: Minute) -> Bool { @arrives <= now and @drunk < @ordered }
 
 pub fn Line.new() -> Line { Line {} }
@@ -51,6 +62,14 @@ pub fn Line.herd(self, name: Str) -> read Herd? { @herds.first_where(herd => her
 
 // What the herds have yet to drink, including those that are still on their way.
 pub fn Line.thirst(self) -> Int { @herds.sum(herd => herd.need - herd.drunk) }
+
+// What bookings hold from the herd in that place. The herds ahead of a booking may drink before it,
+// so their orders are held too.
+pub fn Line.held_from(self, place: Size, now: Minute) -> Milliliters {
+  booking = @herds[..place].find_last_where(herd => herd.is_holding(now)) else return 0
+  owed = @herds[..booking + 1].sum(herd => herd.ordered - herd.drunk)
+  min(owed, max_held_orders) + household_margin
+}
 
 pub spec fn Line.total_ordered(self) -> Int { @herds.sum(herd => herd.ordered) }
 pub spec fn Line.total_unordered(self) -> Int { @herds.sum(herd => herd.need - herd.ordered) }
@@ -146,8 +165,8 @@ pub fn Line.forget_idle(edit self, now: Minute) {
   @herds.retain(herd => herd.drunk < herd.ordered or now - herd.idle_since < day)
 }
 
-// Runs the trough for a minute, in which the first herd that has water due drinks. The trough is
-// filled only as far as the orders of the herds that are here.
+// Runs the trough for a minute, in which the first herd that has water due drinks what isn't held
+// from it. The trough is filled only as far as the orders of the herds that are here.
 pub fn Line.water(edit self, edit works: Waterworks, now: Minute) {
   claim works.total() + @total_drunk() == old works.total() + old @total_drunk()
   claim @total_ordered() == old @total_ordered()
@@ -177,8 +196,9 @@ pub fn Line.water(edit self, edit works: Waterworks, now: Minute) {
   }
 
   turn = @herds.find_where(herd => herd.due(now) > 0) else return
-  _ = works.fill_trough(max(@herds.sum(herd => herd.due(now)) - works.trough, 0))
+  held = @held_from(turn, now)
+  _ = works.fill_trough(max(@herds.sum(herd => herd.due(now)) - works.trough, 0), held)
   edit drinker = @herds[turn]
-  drinker.drunk += works.drink(min(drinker.due(now), drinking_flow))
+  drinker.drunk += works.drink(min(drinker.due(now), drinking_flow), held)
   drinker.idle_since = now
 }

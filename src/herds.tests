@@ -1,3 +1,5 @@
+import random
+
 fn Line.liters_drunk(self) -> List<Int> { @herds.map(herd => herd.drunk / liter) }
 
 test "herds drink in turn, and one that's away or has ordered nothing holds nobody up" {
@@ -60,5 +62,83 @@ test "a herd is forgotten a day after it arrived or last drank, unless it's owed
   for (now, left) in [(day + 9, 3), (day + 10, 2), (day + 19, 2), (day + 20, 1), (99 * day, 1)] {
     line.forget_idle(now)
     expect line.herds.size == left
+  }
+}
+
+test "a herd ahead of every booking may empty the trough, though the tank is below the reserve" {
+  var line = Line(), works = Waterworks()
+  line.announce("dorj", 40, 0)
+  line.order_fill("dorj", 40)
+  if each(false, true) { line.book("bat", 100, 60) }
+  _ = works.fill_trough(40 * liter)
+  _ = works.draw_for_household(works.tank - 400 * liter)
+
+  for now in 0..2 { line.water(edit works, now) }
+  expect line.liters_drunk()[0] == 40
+}
+
+test "water that's already in the trough is held too" {
+  var line = Line(), works = Waterworks()
+  for _ in 0..10 { _ = works.fill_trough(40 * liter) }
+  line.book("bat", 1800, 60)
+  line.book("tuya", 400, 0)
+
+  for now in 0..60 { line.water(edit works, now) }
+  expect line.liters_drunk() == [0, 80] and works.trough == 320 * liter
+}
+
+// A slow model of the trough's minute, from the ticket's words. Returns what the tank sends, and
+// what each herd has drunk afterward.
+fn model_minute(herds: [Herd], tank: Int, trough: Int, now: Minute) -> (Int, List<Int>) {
+  var drunk = herds.map(herd => herd.drunk), owed_ahead = 0, held = 0
+  owed_here = herds.filter(herd => herd.arrives <= now).sum(herd => herd.ordered - herd.drunk)
+  for place, herd in herds {
+    owed = herd.ordered - herd.drunk
+    if herd.arrives <= now and owed > 0 {
+      var sent = 40_000
+      for limit in [owed_here - trough, 400_000 - trough, tank - 500_000 - held] {
+        sent = min(sent, max(limit, 0))
+      }
+
+      var gulp = min(30_000, min(owed, trough + sent))
+      if held > 0 { gulp = min(gulp, max(tank + trough - 500_000 - held, 0)) }
+      drunk[place] += gulp
+      return (sent, drunk)
+    }
+
+    owed_ahead += owed
+    if herd.is_booked and now >= herd.arrives - 24 * 60 and herd.drunk < herd.need {
+      held = min(owed_ahead, 4_000_000) + 120_000
+    }
+  }
+
+  (0, drunk)
+}
+
+test "the trough agrees with a slow model, through busy days of bookings, fills and leavings" (
+  seed: Int,
+) {
+  var line = Line(), works = Waterworks(), dice = random.new(seed)
+  for now in 0..4 * day {
+    name = Name("herd-{dice.below(6)}")
+    liters = Liters(1 + dice.below(3000))
+    arrives = now + dice.below(3) * dice.below(day)
+    {
+      match dice.below(400) {
+        0 => line.book(name, liters, arrives)
+        1..=2 => line.announce(name, liters, arrives)
+        3..=9 => line.order_fill(name, liters)
+        10 => line.leave(name)
+        11..=15 => { _ = works.draw_for_household(40 * liter) }
+        else => {}
+      }
+    } catch _ {}  // A refused order is part of a busy day.
+
+    _ = works.seep(200)
+    _ = works.run_pump(if now % day < day / 2 { 0 } else { 63 })
+    (sent, drunk) = model_minute(line.herds, works.tank, works.trough, now)
+    tank = works.tank - sent
+    line.water(edit works, now)
+    expect works.tank == tank and line.herds.map(herd => herd.drunk) == drunk
   }
 }

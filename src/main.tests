@@ -377,6 +377,7 @@ test "a booking orders all of a herd's water once, even after a power cut" {
     power_loss()
     start([])
     expect send("BOOK bat #1 300 sheep in 3h") == "SEEN {progress}"
+    expect send("STATUS").ends_with("recovery not known yet, held 1620L")
     expect send("HERD bat #1 300 sheep in 3h")
       == "NO bat #1 was another message; use a new number next"
     expect send("FILL bat #2 1L")
@@ -418,5 +419,71 @@ test "whatever fails, copies of a booking that arrive together deliver it once" 
     expect again.starts_with("SEEN") or (again.starts_with("OK") and not was_confirmed)
     wait(5m)
     expect_delivered(90)
+  })
+}
+
+fn send_orders(orders: [Str]) {
+  for order in orders { expect send(order).starts_with("OK") }
+}
+
+test "a later caller who comes sooner leaves a booking's water, even after a power cut" {
+  with_server(at: after_dusk, () => {
+    send_orders(["BOOK bat #1 300 sheep in 3h", "HERD tuya #1 200 sheep", "FILL tuya #2 1000L"])
+    wait(5m)
+    if each(false, true) {
+      power_loss()
+      start([])
+    }
+
+    wait(55m)
+    expect send("WHEN tuya")
+      == "OK tuya need 1000L, ordered 1000L, drunk 380L, done about Tue 10:18"
+    expect send("STATUS").contains("tank 2120L, trough 0L")
+    wait(4h)
+    expect send("WHEN bat") == "OK bat booked, need 1500L, ordered 1500L, drunk 1500L, all watered"
+    expect send("WHEN tuya").contains("drunk 500L")
+    expect send("STATUS").ends_with("recovery not known yet")
+  })
+}
+
+test "leaving cancels a booking, and frees its water" {
+  with_server(at: after_dusk, () => {
+    send_orders(["BOOK bat #1 300 sheep in 3h", "HERD tuya #1 200 sheep", "FILL tuya #2 1000L"])
+    wait(1h)
+    expect send("LEAVE bat #2") == "OK bat #2 not in line"
+    expect send("BOOK bat #1 300 sheep in 3h") == "SEEN bat #1 not in line"
+    wait(1h)
+    expect send("WHEN tuya").ends_with("all watered")
+    expect send("STATUS").contains("tank 1500L")
+  })
+}
+
+test "a herd that was in line before a booking drinks first, even if it orders later" {
+  with_server(at: after_dusk, () => {
+    send_orders(["HERD dorj #1 200 sheep"])
+    expect send("BOOK bat #1 300 sheep in 3h").ends_with("done about Tue 10:18")
+    send_orders(["FILL dorj #2 1000L"])
+    wait(1h)
+    expect send("WHEN dorj").ends_with("all watered")
+  })
+}
+
+test "a booking also holds the orders of the herds ahead of it" {
+  with_server(at: after_dusk, () => {
+    send_orders(["HERD dorj #1 200 sheep in 2h", "FILL dorj #2 600L"])
+    send_orders(["BOOK bat #1 100 sheep in 3h", "BOOK tuya #1 200 sheep"])
+    wait(1h)
+    expect send("WHEN tuya").contains("drunk 780L")
+    expect send("STATUS").ends_with("tank 1720L, trough 0L, recovery not known yet, held 1440L")
+  })
+}
+
+test "a hold starts a day before its herd arrives, and leaves the pump room to work" {
+  with_server(at: after_dusk, () => {
+    send_orders(["BOOK bat #1 1000 sheep in 25h"])
+    wait(59m)
+    expect send("STATUS").ends_with("recovery not known yet")
+    wait(1m)
+    expect send("STATUS").ends_with(", held 4120L")
   })
 }

@@ -79,7 +79,7 @@ pub fn status(station: Station) -> Text {
   works = station.works
   sunshine = sun.shine(station.now, sun.sky(station.now))
   recovery = station.learner.recovery().map(rate => "{rate}L/h") else "not known yet"
-  parts = [
+  var parts: List<Text> = [
     "sun {sunshine}%",
     "pump {describe(works.pump(sunshine))}",
     "well {works.well / centimeter}cm",
@@ -87,5 +87,7 @@ pub fn status(station: Station) -> Text {
     "trough {works.trough / liter}L",
     "recovery {recovery}",
   ]
+  held = station.line.held_from(station.line.herds.size, station.now)
+  if held > 0 { parts.push("held {held / liter}L") }
   "OK {calendar.format(station.now)} {parts.join(", ")}"
 }

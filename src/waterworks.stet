@@ -60,9 +60,6 @@ pub fn Waterworks.new() -> Waterworks { Waterworks {} }
 
 pub spec fn Waterworks.total(self) -> Int { @well + @tank + @trough }
 
-// What the tank holds beyond the household's reserve.
-pub fn Waterworks.above_reserve(self) -> Milliliters { max(@tank - reserve, 0) }
-
 pub fn Waterworks.pump(self, sunshine: Percent) -> Pump {
   if @is_recovering { return :recovering }
   if @tank == tank_capacity { return :tank_full }
@@ -94,19 +91,24 @@ pub fn Waterworks.run_pump(edit self, sunshine: Percent) -> Milliliters {
   lifted
 }
 
-pub fn Waterworks.fill_trough(edit self, wanted: Size) -> Milliliters {
+// In this and `drink`, `held` is what bookings hold from the herd whose turn it is.
+pub fn Waterworks.fill_trough(edit self, wanted: Size, held: Milliliters = 0) -> Milliliters {
   claim @trough == old @trough + result and result <= wanted and @total() == old @total()
 
-  sent = min(min(wanted, valve_flow), min(@above_reserve(), trough_capacity - @trough))
+  spare = max(@tank - reserve - held, 0)
+  sent = min(min(wanted, valve_flow), min(spare, trough_capacity - @trough))
   @tank -= sent
   @trough += sent
   sent
 }
 
-pub fn Waterworks.drink(edit self, wanted: Size) -> Milliliters {
-  claim result == min(wanted, old @trough) and @total() == old @total() - result
+// If nothing is held, a herd may empty the trough even while the household is using its reserve.
+pub fn Waterworks.drink(edit self, wanted: Size, held: Milliliters = 0) -> Milliliters {
+  claim result <= min(wanted, old @trough) and @total() == old @total() - result
+  claim result == min(wanted, old @trough) or (held > 0 and @tank + @trough <= reserve + held)
 
-  drunk = min(wanted, @trough)
+  spare = if held > 0 { max(@tank + @trough - reserve - held, 0) } else { @trough }
+  drunk = min(wanted, min(spare, @trough))
   @trough -= drunk
   drunk
 }
