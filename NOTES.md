@@ -49,7 +49,8 @@
 - Estimates allow for herds that order late. `WATER` doesn't count on the pump replacing water that
   hasn't been ordered yet. A finishing time is the later of two: if the other herds order now, and if
   they order at the last moment that still lets them drink before mine. It takes my own herd to have
-  ordered by the time it arrives.
+  ordered by the time it arrives. If there's a booking behind my herd, it also tries the herds in
+  between ordering at the last moment and the rest ordering now, since less is held that way.
 - The household draws 40 L at 07:00, 13:00 and 19:00, and may use its reserve. `WATER` sets one such
   draw aside.
 - The sun is up from 06:00 to 20:00 all year. A day is clear, cloudy or overcast, and the pump needs

@@ -1,7 +1,7 @@
 // Estimates, made by running a copy of the station ahead on what the controller knows. Nothing here
 // is given the well's true recovery.
 import ./calendar { Minute, day, hour }
-import ./herds { Name }
+import ./herds { Name, drinking_flow }
 import ./station { Station, household_draw }
 import ./sun { Sky }
 import ./waterworks { Recovery, liter, reserve, tank_capacity, trough_capacity }
@@ -74,6 +74,23 @@ fn Forecast.driest_on_arrival(self, place: Size, arrival: Minute) -> Forecast {
   })
 
   @with_late_orders(place, delay, arrival)
+}
+
+// Runs until the herd in that place arrives, with little held from the herds behind a booking,
+// which order at once. An order from a herd in between would add to the hold, so those come only
+// just in time to be drunk. Returns none if there's no such order to come.
+fn Forecast.least_held_on_arrival(self, place: Size, arrival: Minute) -> Forecast? {
+  behind = @station.line.herds[place + 1..]
+  between = behind[..try behind.find_last_where(herd => herd.is_booked and not herd.is_watered())]
+  if between.all(herd => herd.ordered == herd.need) { return none }
+
+  drinking_time = between.sum(herd => {
+    min((herd.need - herd.ordered).ceil_div(drinking_flow), max(arrival - herd.arrives, 0))
+  })
+
+  var trial = copy self
+  trial.station.line.order_everything(from: place + 1 + between.size)
+  trial.with_late_orders(place, max(arrival - drinking_time - @station.now, 0), arrival)
 }
 
 // Returns when the herd in that place is watered, if every herd now orders all that it needs.
@@ -153,7 +170,9 @@ fn finish_under(station: Station, place: Size, outlook: Outlook) -> Minute? {
   if arrival == station.now { return if_late }
 
   // Prompt orders can be worse, if they leave the pump waiting for the well.
-  max(if_late, try Forecast(station, outlook).finish(place, horizon))
+  latest = max(if_late, try Forecast(station, outlook).finish(place, horizon))
+  least_held = Forecast(station, outlook).least_held_on_arrival(place, arrival) else return latest
+  max(latest, try least_held.finish(place, horizon))
 }
 
 // Returns the liters that a newcomer could drink at that time without waiting for the pump.

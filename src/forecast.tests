@@ -230,3 +230,53 @@ test "if the days to come are alike and herds order promptly, a herd is done by 
   while station.now < estimate { _ = station.step(sky, recovery) }
   expect station.line.herd("bat") is some(herd) and herd.is_watered()
 }
+
+test "a finishing time allows for a hold that starts on the way" {
+  var station = station_at(22 * hour, 200)
+  station.line.book("bat", 4000, station.now + day + 30)
+  station.line.announce("tuya", 900, station.now)
+  station.line.announce("dorj", 30, station.now)
+  expect finish(station, "tuya") == station.now + 30
+  expect finish(station, "dorj") is some(at) and at > day + 6 * hour
+}
+
+test "a finishing time allows for a hold that ends on the way, and frees its last 120 L" {
+  var station = Station(0)
+  station.line.book("bat", 1500, hour)
+  station.line.announce("tuya", 500, 0)
+  expect finish(station, "tuya") == hour + 50 + 4
+}
+
+test "an offer sets aside a booked herd's need, and no more" {
+  var station = Station(0)
+  station.line.book("bat", 900, each(hour, 2 * day))
+  expect spare_liters_at(station, 0) == 1060
+}
+
+test "a finishing time doesn't count on a hold for water that another herd hasn't ordered" {
+  var station = station_at(21 * hour, 200)
+  arrival = station.now + 4 * hour
+  station.line.announce("tuya", 2000, arrival)
+  station.line.announce("dorj", 1500, station.now + each(0, 3, 6) * hour)
+  station.line.book("bat", 100, station.now + 20 * hour)
+  station.line.announce("nara", 4000, station.now)
+  if each(false, true) { station.line.order_fill("nara", 4000) }
+  has_ordered = each(false, true)
+  if has_ordered { station.line.order_fill("tuya", 2000) }
+  estimate = finish(station, "tuya")
+
+  station.line.order_everything(from: 3)
+  var latest = 0
+  for order_time in station.now..=arrival {
+    var trial = copy station
+    while not trial.line.herds[0].is_watered() {
+      if trial.now == order_time { trial.line.order_fill("dorj", 1500) }
+      if trial.now == arrival and not has_ordered { trial.line.order_fill("tuya", 2000) }
+      _ = trial.step(:overcast, 200)
+    }
+
+    latest = max(latest, trial.now)
+  }
+
+  expect estimate == latest
+}

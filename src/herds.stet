@@ -8,7 +8,7 @@ pub const max_herds = 200
 pub const max_liters = 20_000
 
 // What the animals that fit around the trough drink in a minute.
-const drinking_flow = 30 * liter
+pub const drinking_flow = 30 * liter
 
 // A hold counts no more orders than this, so that the pump has room to work.
 const max_held_orders = 4000 * liter
