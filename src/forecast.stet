@@ -1,7 +1,7 @@
 // Estimates, made by running a copy of the station ahead on what the controller knows. Nothing here
 // is given the well's true recovery.
 import ./calendar { Minute, day, hour }
-import ./herds { Name, drinking_flow }
+import ./herds { Liters, Name, Refusal, drinking_flow }
 import ./station { Station, household_draw }
 import ./sun { Sky }
 import ./waterworks { Recovery, liter, reserve, tank_capacity, trough_capacity }
@@ -152,6 +152,16 @@ pub fn finish(station: Station, name: Name) -> Minute? {
   latest
 }
 
+// No caller can spell this name, so it's never in line.
+const newcomer: Name = "?"
+
+// Returns the finishing time that a booking under a new name would be told.
+pub fn finish_if_booked(station: Station, need: Liters, arrival: Minute) -> Minute? fails Refusal {
+  var trial = copy station
+  trial.line.book(newcomer, need, arrival)
+  finish(trial, newcomer)
+}
+
 fn finish_under(station: Station, place: Size, outlook: Outlook) -> Minute? {
   claim before Station.step(then, sky, recovery) {
     may_assume(station, outlook, then.now, sky, recovery)
@@ -199,6 +209,17 @@ pub fn spare_liters_at(station: Station, arrival: Minute) -> Int {
   var ahead = Forecast(station, always(:overcast))
   ahead.run_until(arrival)
   spare_liters(ahead.station)
+}
+
+// Returns the first minute from `arrival` to `end` for which `spare_liters_at` offers that need.
+pub fn first_with_enough(station: Station, need: Liters, arrival: Minute, end: Minute) -> Minute? {
+  var ahead = Forecast(station, always(:overcast))
+  for at in arrival..=end {
+    ahead.run_until(at)
+    if spare_liters(ahead.station) >= need { return at }
+  }
+
+  none
 }
 
 fn spare_liters(station: Station) -> Int {

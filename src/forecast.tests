@@ -280,3 +280,38 @@ test "a finishing time doesn't count on a hold for water that another herd hasn'
 
   expect estimate == latest
 }
+
+type Visit = announced | ordered | booked
+type Need = Int where 1 <= it <= 5000
+
+data Visitor { visit: Visit, need: Need, journey: Journey }
+
+type Visitors = List<Visitor> where it.size <= 4
+
+test "asking agrees with booking, and with asking for an offer at every minute" (
+  time: MinuteOfDay,
+  visitors: Visitors,
+  need: Need,
+  journey: Journey,
+) {
+  var station = station_at(day + time, 200)
+  for i, visitor in visitors {
+    name = Name("herd-{i}")
+    if visitor.visit is :booked {
+      station.line.book(name, visitor.need, station.now + visitor.journey)
+    } else {
+      station.line.announce(name, visitor.need, station.now + visitor.journey)
+      if visitor.visit is :ordered { station.line.order_fill(name, visitor.need) }
+    }
+  }
+
+  arrival = station.now + journey
+  end = station.now + 2 * day
+  var first = arrival
+  while first <= end and spare_liters_at(station, first) < need { first += 1 }
+  expect first_with_enough(station, need, arrival, end) == if first <= end { first } else { none }
+
+  asked = finish_if_booked(station, need, arrival)
+  station.line.book("bat", need, arrival)
+  expect asked == finish(station, "bat")
+}

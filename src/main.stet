@@ -16,12 +16,12 @@ import ./waterworks { Recovery }
 
 // No order gets past the check of its number.
 claim never uses Line.announce except [State.submit]
-claim never uses Line.book except [State.submit]
 claim never uses Line.order_fill except [State.submit]
 claim never uses Line.leave except [State.submit]
 
 // Only a forecast, which works on a copy, orders water that nobody asked for.
 claim never uses Line.order_everything except [forecast.finish]
+claim never uses Line.book except [State.submit, forecast.finish_if_booked]
 
 // Simulates a solar well, and answers herders' messages over UDP.
 data Options is cli.Cli {

@@ -257,6 +257,7 @@ test "replies to the longest names and numbers fit in a text message" {
       "BOOK {"b".repeat(32)} #{Int.max_value()} 4000 sheep",
       "WHEN {name}",
       "WATER in 48h",
+      "ASK 4000 sheep in 48h",
       "STATUS",
     ]
     for _ in 0..2 {
@@ -485,5 +486,47 @@ test "a hold starts a day before its herd arrives, and leaves the pump room to w
     expect send("STATUS").ends_with("recovery not known yet")
     wait(1m)
     expect send("STATUS").ends_with(", held 4120L")
+  })
+}
+
+test "a herder can ask before booking, which changes nothing" {
+  with_server(at: after_dusk, () => {
+    status = send("STATUS")
+    expect send("ASK 300 sheep in 3h")
+      == "OK need 1500L, done about Tue 00:50 if booked now, enough to spare at Tue 00:00"
+    expect send("ASK 392 sheep")
+      == "OK need 1960L, done about Mon 22:06 if booked now, enough to spare at Mon 21:00"
+    expect send("ASK 480 sheep")
+      == "OK need 2400L, done about Tue 09:57 if booked now, enough to spare at Tue 10:06"
+    expect send("ASK 4000 sheep") == "OK need 20000L, no estimate until the well is measured"
+    expect send("ASK 4001 sheep") == "NO a herd takes 1 to 20000L"
+    expect send("ASK 1 goat in 49h") == "NO ask at most 48h ahead"
+    expect send("ASK") == "NO write it like: ASK 120 sheep 8 horses in 3h"
+    expect send("STATUS") == status
+  })
+}
+
+test "asking looks for spare water up to 48 hours from now, and no further" {
+  with_server(at: before_dawn + 3h, () => {
+    expect send("ASK 1 goat in 48h").ends_with("enough to spare at Thu 08:00")
+    wait(24h)
+    send_orders(["BOOK bat #1 800 sheep in 45h"])
+    wait(152m)
+    expect send("WATER in 48h").starts_with("OK Fri 10:32 994L to spare")
+    expect send("ASK 200 sheep in 44h").ends_with("if booked now")
+    wait(1m)
+    expect send("WATER in 48h").contains("to spare: 200 sheep")
+    expect send("ASK 200 sheep in 44h").ends_with("enough to spare at Fri 10:33")
+  })
+}
+
+test "asking tells a herder when the wait or the line is too long" {
+  with_server(recovery: "20", () => {
+    wait(8h)
+    expect send("ASK 4000 sheep") == "OK need 20000L, may take over 6 days"
+    for i in 1..200 { send_orders(["HERD herd-{i} #1 1 goat"]) }
+    expect send("ASK 1 goat").starts_with("OK need 4L, done about")
+    send_orders(["BOOK bat #1 1 goat"])
+    expect send("ASK 1 goat") == "NO too many herds are in line"
   })
 }

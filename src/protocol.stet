@@ -11,6 +11,7 @@ pub table Verb | usage: Str {
   leave        | "LEAVE name #3"
   when         | "WHEN name"
   water        | "WATER in 3h"
+  ask          | "ASK 120 sheep 8 horses in 3h"
   status       | "STATUS"
 }
 
@@ -28,7 +29,7 @@ pub type Action =
 // A message that changes something. Its sender numbers it, so that a repeat can be recognized.
 pub data Order { name: Name, number: Int, action: Action }
 
-pub type Request = order(Order) | when(Name) | water(Journey) | status
+pub type Request = order(Order) | when(Name) | water(Journey) | ask(Liters, Journey) | status
 
 pub type Unreadable = not_a_request | usage(Verb) | bad_name | liters_out_of_range | too_far
 
@@ -60,6 +61,10 @@ fn parse_arguments(verb: Verb, words: [Str]) -> Request? fails Unreadable {
     (:water, _) => {
       (rest, journey) = try split_journey(words)
       if rest.is_empty() { :water(journey) } else { none }
+    }
+    (:ask, [_, _, ..]) => {
+      (counts, journey) = try split_journey(words)
+      :ask(try parse_need(counts), journey)
     }
     (:status, []) => :status
     else => none

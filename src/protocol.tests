@@ -29,7 +29,7 @@ test "a malformed herd is refused" {
   expect parse("BOOK {rest}") fails :usage(:book)
 }
 
-expect parse("HERD {each("a/b", "a".repeat(33))} #1 5 sheep") fails :bad_name
+expect parse("HERD {each("a/b", "?", "a".repeat(33))} #1 5 sheep") fails :bad_name
 expect parse(each("", "hello", "OK herd")) fails :not_a_request
 expect parse([0xff]) fails :not_a_request
 
@@ -46,6 +46,13 @@ test "a booking has a herd's forms and limits" {
   expect parse("BOOK bat #1 {each(0, 4001)} sheep") fails :liters_out_of_range
   expect parse("BOOK bat #1 2 cows in 2881m") fails :too_far
   expect parse("BOOK b/t #1 2 cows") fails :bad_name
+}
+
+test "a question about a herd has no name or number" {
+  expect parse("ask 120 sheep 8 horses in 90m") == :ask(880, 90)
+  expect parse("ASK {each("", "5", "5 wolves", "bat #1 5 sheep", "5 sheep in 3")}") fails :usage(
+    :ask
+  )
 }
 
 test "a fill is a whole number of liters" {

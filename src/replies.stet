@@ -3,7 +3,7 @@
 import ./animals { Animal }
 import ./calendar
 import ./forecast
-import ./herds { Herd, Name, Refusal, max_liters }
+import ./herds { Herd, Liters, Name, Refusal, max_liters }
 import ./protocol { Journey, Order, Unreadable }
 import ./state { Outcome }
 import ./station { Station }
@@ -27,13 +27,17 @@ table explain(refusal: Refusal) -> Str {
   :more_than_needed  => "that's more than your herd still needs"
 }
 
+fn no_estimate(station: Station) -> Text {
+  if station.learner.recovery() is none { return "no estimate until the well is measured" }
+  "may take over {forecast.horizon_days} days"
+}
+
 fn estimate(station: Station, herd: Herd) -> Text {
   if herd.is_watered() { return "all watered" }
   match forecast.finish(station, herd.name) {
     some(at) if herd.ordered < herd.need => "done about {calendar.format(at)} if all is ordered"
     some(at) => "done about {calendar.format(at)}"
-    none if station.learner.recovery() is none => "no estimate until the well is measured"
-    none => "may take over {forecast.horizon_days} days"
+    none => no_estimate(station)
   }
 }
 
@@ -66,6 +70,19 @@ pub fn water(station: Station, journey: Journey) -> Text {
   liters = forecast.spare_liters_at(station, arrival)
   counts = Animal.all.map(animal => (liters / animal.liters).with_noun(animal.name, animal.plural))
   "OK {calendar.format(arrival)} {liters}L to spare: {counts.join(" or ")}"
+}
+
+pub fn ask(station: Station, need: Liters, journey: Journey) -> Text {
+  arrival = station.now + journey
+  finish = forecast.finish_if_booked(station, need, arrival) catch reason {
+    return "NO {explain(reason)}"
+  }
+
+  done =
+    finish.map(at => "done about {calendar.format(at)} if booked now") else no_estimate(station)
+  enough = forecast.first_with_enough(station, need, arrival, station.now + protocol.max_journey)
+  spare = enough.map(at => ", enough to spare at {calendar.format(at)}") else ""
+  "OK need {need}L, {done}{spare}"
 }
 
 table describe(pump: Pump) -> Str {

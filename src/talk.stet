@@ -49,6 +49,7 @@ fn respond(controller: Controller, message: [u8]) -> Text? {
     :order(order) => submit(controller, order)
     :when(name) => replies.when(controller.look(), name)
     :water(journey) => replies.water(controller.look(), journey)
+    :ask(need, journey) => replies.ask(controller.look(), need, journey)
     :status => replies.status(controller.look())
   }
 }
