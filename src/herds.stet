@@ -197,7 +197,7 @@ pub fn Line.water(edit self, edit works: Waterworks, now: Minute) {
 
   turn = @herds.find_where(herd => herd.due(now) > 0) else return
   held = @held_from(turn, now)
-  _ = works.fill_trough(max(@herds.sum(herd => herd.due(now)) - works.trough, 0), held)
+  _ = works.fill_trough(max(@herds[turn..].sum(herd => herd.due(now)) - works.trough, 0), held)
   edit drinker = @herds[turn]
   drinker.drunk += works.drink(min(drinker.due(now), drinking_flow), held)
   drinker.idle_since = now
