@@ -63,9 +63,26 @@ pub fn Line.herd(self, name: Str) -> read Herd? { @herds.first_where(herd => her
 // What the herds have yet to drink, including those that are still on their way.
 pub fn Line.thirst(self) -> Int { @herds.sum(herd => herd.need - herd.drunk) }
 
+// These two give the rules for a hold in their own numbers, apart from the code that they check.
+pub spec fn Herd.holds_at(self, now: Minute) -> Bool {
+  @is_booked and now >= @arrives - 24 * 60 and @drunk < @need
+}
+
+pub spec fn Line.held_for(self, booking: Size) -> Int {
+  min(@herds[..booking + 1].sum(herd => herd.ordered - herd.drunk), 4_000_000) + 120_000
+}
+
 // What bookings hold from the herd in that place. The herds ahead of a booking may drink before it,
 // so their orders are held too.
 pub fn Line.held_from(self, place: Size, now: Minute) -> Milliliters {
+  // It's the largest hold of the bookings that are ahead in line, or nothing if none of them holds.
+  claim every i in 0..place {
+    if @herds[i].holds_at(now) { result >= @held_for(i) }
+  }
+
+  claim (result > 0) == @herds[..place].any(herd => herd.holds_at(now))
+  claim result == 0 or any i in 0..place { @herds[i].holds_at(now) and result == @held_for(i) }
+
   booking = @herds[..place].find_last_where(herd => herd.is_holding(now)) else return 0
   owed = @herds[..booking + 1].sum(herd => herd.ordered - herd.drunk)
   min(owed, max_held_orders) + household_margin
@@ -86,6 +103,7 @@ pub spec fn Herd.continues(self, before: Herd) -> Bool {
   @name == before.name
     and @arrives == before.arrives
     and @need == before.need
+    and @is_booked == before.is_booked
     and @ordered == before.ordered
     and @drunk >= before.drunk
 }
@@ -165,6 +183,23 @@ pub fn Line.forget_idle(edit self, now: Minute) {
   @herds.retain(herd => herd.drunk < herd.ordered or now - herd.idle_since < day)
 }
 
+// The water that a herd could get, if that much is held from it.
+spec fn within_reach(works: Waterworks, held: Int) -> Int {
+  if held == 0 { return works.trough + max(works.tank - reserve, 0) }
+  works.trough + works.tank - reserve - held
+}
+
+// If a herd behind a holding booking has drunk since `before`, that booking's water is still there.
+pub spec fn Line.keeps_holds(self, before: Line, works: Waterworks, now: Minute) -> Bool {
+  every i in 0..before.herds.size {
+    every booking in 0..i {
+      if before.herds[booking].holds_at(now) and @herds[i].drunk > before.herds[i].drunk {
+        works.tank + works.trough >= reserve + before.held_for(booking)
+      }
+    }
+  }
+}
+
 // Runs the trough for a minute, in which the first herd that has water due drinks what isn't held
 // from it. The trough is filled only as far as the orders of the herds that are here.
 pub fn Line.water(edit self, edit works: Waterworks, now: Minute) {
@@ -187,18 +222,43 @@ pub fn Line.water(edit self, edit works: Waterworks, now: Minute) {
   }
 
   // **In turn.** Only the first herd that's here and owed water drinks. It does drink, unless
-  // there's nothing left but the reserve.
+  // there's nothing left but the reserve and what's held from it.
   claim every i, herd in old @herds {
     (@herds[i].drunk > herd.drunk)
       == (herd.is_waiting(now)
         and not (old @herds)[..i].any(ahead => ahead.is_waiting(now))
-        and (old works.trough > 0 or old works.tank > reserve))
+        and within_reach(old works, (old self).held_from(i, now)) > 0)
+  }
+
+  // **Held.** A herd that drinks leaves the reserve, and what's held for each booking ahead of it.
+  claim @keeps_holds(old self, works, now)
+
+  // **No more is held.** Only a booking that's ahead of a herd makes it drink any less.
+  claim every i, herd in old @herds {
+    if @herds[i].drunk > herd.drunk {
+      @herds[i].drunk - herd.drunk == min(
+        min(herd.ordered - herd.drunk, 30_000),
+        within_reach(old works, (old self).held_from(i, now)),
+      )
+    }
   }
 
   turn = @herds.find_where(herd => herd.due(now) > 0) else return
   held = @held_from(turn, now)
-  _ = works.fill_trough(max(@herds[turn..].sum(herd => herd.due(now)) - works.trough, 0), held)
+  due = @herds[turn..].sum(herd => herd.due(now))
+  prove due <= @herds[turn..].sum(herd => herd.ordered - herd.drunk) <= @total_owed()
+  prove @total_owed() == @total_ordered() - @total_drunk()
+  prove due >= @herds[turn].due(now)
+  prove @herds[..turn].sum(herd => herd.due(now)) >= 0
+  prove due <= @herds.sum(herd => herd.due(now))
+  prove due <= @herds.sum(herd => if herd.arrives <= now { herd.ordered - herd.drunk } else { 0 })
+  prove every booking in 0..turn {
+    if @herds[booking].holds_at(now) { held > 0 and held >= @held_for(booking) }
+  }
+
+  _ = works.fill_trough(max(due - works.trough, 0), held)
   edit drinker = @herds[turn]
   drinker.drunk += works.drink(min(drinker.due(now), drinking_flow), held)
   drinker.idle_since = now
+  prove every i, herd in old @herds { i == turn or @herds[i].drunk == herd.drunk }
 }

@@ -12,7 +12,7 @@ import ./forecast
 import ./herds { Line }
 import ./state { State, database }
 import ./talk
-import ./waterworks { Recovery }
+import ./waterworks { Recovery, Waterworks }
 
 // No order gets past the check of its number.
 claim never uses Line.announce except [State.submit]
@@ -22,6 +22,9 @@ claim never uses Line.leave except [State.submit]
 // Only a forecast, which works on a copy, orders water that nobody asked for.
 claim never uses Line.order_everything except [forecast.finish]
 claim never uses Line.book except [State.submit, forecast.finish_if_booked]
+
+// No herd drinks except in its turn, where holds are kept.
+claim never uses Waterworks.drink except [Line.water]
 
 // Simulates a solar well, and answers herders' messages over UDP.
 data Options is cli.Cli {

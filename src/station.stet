@@ -42,6 +42,12 @@ pub fn Station.step(edit self, sky: Sky, recovery: Recovery) -> Flows {
   claim @works.tank + result.household >= min(old @works.tank, reserve)
   claim 0 <= result.household <= household_draw
 
+  // **Held.** No herd drinks what's held for a booking ahead of it. The household isn't held back.
+  claim @line.keeps_holds(old @line, @works, old @now)
+  claim if household_times.has((old @now).floor_mod(day)) {
+    result.household >= min(household_draw, old @works.tank)
+  }
+
   // **Waiting.** Nothing is taken from a recovering well until it's back at the restart level.
   claim if old @works.is_recovering and old @works.well + result.seeped < restart_level {
     @works.is_recovering and @works.well == old @works.well + result.seeped
