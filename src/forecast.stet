@@ -157,6 +157,14 @@ const newcomer: Name = "?"
 
 // Returns the finishing time that a booking under a new name would be told.
 pub fn finish_if_booked(station: Station, need: Liters, arrival: Minute) -> Minute? fails Refusal {
+  claim if succeeds { last finish returned time and time == result }
+  claim before finish(trial, name) {
+    trial.now == station.now
+      and trial.works == station.works
+      and trial.learner == station.learner
+      and trial.line.without(name) == station.line.without(name)
+  }
+
   var trial = copy station
   trial.line.book(newcomer, need, arrival)
   finish(trial, newcomer)
@@ -213,6 +221,14 @@ pub fn spare_liters_at(station: Station, arrival: Minute) -> Int {
 
 // Returns the first minute from `arrival` to `end` for which `spare_liters_at` offers that need.
 pub fn first_with_enough(station: Station, need: Liters, arrival: Minute, end: Minute) -> Minute? {
+  claim before Station.step(then, sky, recovery) {
+    may_assume(station, Outlook { sky: :overcast, until: 0 }, then.now, sky, recovery)
+  }
+
+  claim if result is some(at) {
+    arrival <= at <= end and last spare_liters returned offer and offer >= need
+  }
+
   var ahead = Forecast(station, always(:overcast))
   for at in arrival..=end {
     ahead.run_until(at)

@@ -125,6 +125,12 @@ spec fn Line.keeps_others(self, before: Line, name: Name) -> Bool {
   every herd in before.herds { herd.name == name or @herds.has(herd) }
 }
 
+pub spec fn Line.without(self, name: Name) -> [Herd] { @herds.filter(herd => herd.name != name) }
+
+pub spec fn Line.has_room_for(self, name: Name) -> Bool {
+  @without(name).size < 200 and @herds.all(herd => herd.name != name or herd.drunk == herd.need)
+}
+
 // A herd that has been watered may come again, and then joins the end of the line.
 fn Line.join(edit self, take newcomer: Herd) fails Refusal {
   if @herd(newcomer.name) is some(herd) and not herd.is_watered() { fail :already_announced }

@@ -79,6 +79,25 @@ pub fn State.submit(edit self, order: Order) -> Outcome {
     }
   }
 
+  // A new booking is accepted just when there's room for its herd, and its name is free.
+  claim if not was_seen and order.action is :book(_, _) {
+    (result is :accepted) == (old @station.line).has_room_for(order.name)
+  }
+
+  // It joins the end of the line, and orders exactly its liters.
+  claim if result is :accepted and order.action is :book(liters, journey) {
+    @station.line.herds.last() is some(herd)
+      and herd.name == order.name
+      and herd.is_booked
+      and herd.arrives == @station.now + journey
+      and herd.need == liters * 1000
+      and herd.ordered == herd.need
+      and herd.drunk == 0
+  }
+
+  // No order moves another herd in the line, or touches its booking.
+  claim @station.line.without(order.name) == (old @station.line).without(order.name)
+
   // Nothing but a fill or a booking orders water, and no order moves any.
   claim order.action is :fill(_) | :book(_, _)
     or @station.line.total_owed() <= old @station.line.total_owed()
