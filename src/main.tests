@@ -530,3 +530,20 @@ test "asking tells a herder when the wait or the line is too long" {
     expect send("ASK 1 goat") == "NO too many herds are in line"
   })
 }
+
+test "of bookings that arrive together for the same water, the one that's promised it gets it" {
+  with_server(at: after_dusk, () => {
+    replies = simulate(only: [], () => {
+      tasks.map_index(3, i => send("BOOK herd-{i} #1 300 sheep in {i}h", "phone-{i}"))
+    })
+
+    // The tank has enough for only one of them tonight.
+    times = ["Mon 21:50", "Mon 22:50", "Mon 23:50"]
+    told_tonight = List.filled_by(3, i => replies[i].ends_with(times[i]))
+    expect told_tonight.count(was_told => was_told) == 1
+    wait(3h)
+    for i in 0..3 {
+      expect send("WHEN herd-{i}").ends_with("all watered") == told_tonight[i]
+    }
+  })
+}

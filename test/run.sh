@@ -1,5 +1,6 @@
 #!/bin/bash
 # Runs the built server with the longest line of the largest herds, kills it, and repeats every fill.
+# Then it does the same with bookings.
 # The test runner sets PROGRAM and PORT.
 set -e
 trap 'kill "$pid" 2> /dev/null || true' EXIT
@@ -13,6 +14,13 @@ start_server() {
     sleep 0.1
   done
   exec 3<> "/dev/udp/127.0.0.1/$PORT"
+}
+
+# This also renews the 500 messages that an address may send at once.
+crash_and_restart() {
+  kill -9 "$pid"
+  wait "$pid" 2> /dev/null || true
+  start_server 1
 }
 
 # Sends the message $1, and exits with an error unless the reply matches the pattern $2.
@@ -37,15 +45,31 @@ code=0
 timeout 20 "$PROGRAM" --listen "127.0.0.1:$((PORT + 1))" || code=$?
 [ $code = 3 ] || { echo "a second server on the same data exited with $code"; exit 1; }
 
-kill -9 "$pid"
-wait "$pid" 2> /dev/null || true
-start_server 1
+crash_and_restart
 for name in $names; do
   expect_reply "FILL $name #2 10000" "SEEN $name #2 need 20000L, ordered 10000L*"
 done
 expect_reply "WHEN $last" "OK $last need 20000L, ordered 10000L, drunk 0L*"
 expect_reply "LEAVE $last #3" "OK $last #3 not in line"
 expect_reply 'STATUS' 'OK * sun *'
+
+for name in $names; do
+  [ "$name" = "$last" ] || expect_reply "LEAVE $name #3" "OK $name #3 not in line"
+done
+
+crash_and_restart
+for name in $names; do
+  expect_reply 'ASK 4000 sheep in 48h' 'OK need 20000L, *'
+  expect_reply "BOOK $name #4 4000 sheep in 24h" "OK $name #4 booked, need 20000L, ordered 20000L*"
+done
+expect_reply 'BOOK late #2 1 goat' 'NO late #2 too many herds*'
+expect_reply 'ASK 1 goat' 'NO too many herds are in line'
+
+crash_and_restart
+for name in $names; do
+  expect_reply "BOOK $name #4 4000 sheep in 24h" "SEEN $name #4 booked, need 20000L, ordered 20000L*"
+done
+expect_reply 'STATUS' 'OK *, held 4120L'
 
 kill "$pid"
 wait "$pid" || { echo "it didn't exit cleanly on SIGTERM"; exit 1; }
