@@ -33,15 +33,26 @@ Each is one datagram of at most 160 bytes, in upper or lower case. Times are Ula
 | Message | What it does |
 |-|-|
 | `WATER [in 3h]` | Says how many more animals could drink then, without waiting for the pump |
+| `ASK 120 sheep 8 horses [in 3h]` | Says when that herd would be done if it were booked now, and when there's first enough to spare for it |
+| `BOOK name #n 120 sheep 8 horses [in 3h]` | Puts a herd in line, orders all its water, and holds it |
 | `HERD name #n 120 sheep 8 horses [in 90m]` | Puts a herd in line |
 | `FILL name #n 500L` | Orders some or all of the herd's water, for when it's at the well |
-| `LEAVE name #n` | Takes the herd out of line, and cancels what it hasn't drunk |
+| `LEAVE name #n` | Takes the herd out of line, and cancels its booking and what it hasn't drunk |
 | `WHEN name` | Says how far the herd has got, and when it will be done |
-| `STATUS` | Shows the sun, the pump, the water levels and the learned recovery |
+| `STATUS` | Shows the sun, the pump, the water levels, the learned recovery and what would be held from a newcomer |
 
 Give each new order a number `#n` that you have never used under that name. If you get no reply, or
 `RETRY`, send the very same message again. `OK` means that it's accepted, `SEEN` that it was accepted
 before and nothing more was done, and `NO` that it's refused.
+
+## Bookings
+Only a booking reserves water. From 24 hours before your herd arrives, until it's watered or leaves,
+the herds behind it in line must leave what's on order for it and for the herds ahead of it. That
+counts up to 4,000 L, so that the pump has room to work, and 120 L more are held for the household.
+
+**A herd ahead of you in line can still drink before your booking,** even if it orders after you
+booked, so the time that you're told is an estimate and no guarantee. `WATER` sets aside only 40 L
+for the household, so while a booking holds, the last 80 L of an offer may have to wait.
 
 ## The well
 The water rests 300 cm deep, at 10 L a centimeter, and the intake is at 50 cm. The pump stops at
@@ -60,16 +71,25 @@ For an estimate, it runs a copy of the station ahead at that rate (src/forecast.
   left in the tank. Over any length of time, only the household's draws can eat into it
   (src/station.stet). That it draws just three times a day is only tested.
 - **Only once.** A new fill is accepted just when its herd has that much left to order, and adds
-  exactly its liters to that herd's order. A refused order, or one whose name and number have been
-  seen before, changes nothing at the well. A copy counts as accepted before just when that very
-  order was. No number is ever forgotten, and no order gets past this check (src/state.stet,
-  src/main.stet). These proofs start at the parsed order and end at its outcome.
-- **No fill is lost.** However much time passes, what the herds are owed falls only by what they
-  drink from the trough. No order takes it away, except a `LEAVE` in the herd's own name. A herd
-  never drinks more than was ordered for it (src/station.stet, src/state.stet, src/herds.stet).
+  exactly its liters to that herd's order. A new booking is accepted just when the line has room and
+  its name has no thirsty herd, and joins the end of the line with exactly its liters on order. A
+  refused order, or one whose name and number have been seen before, changes nothing at the well. A
+  copy counts as accepted before just when that very order was. No number is ever forgotten, and no
+  order gets past this check (src/state.stet, src/main.stet). These proofs start at the parsed order
+  and end at its outcome.
+- **No fill or booking is lost.** However much time passes, what the herds are owed falls only by
+  what they drink from the trough. No order takes it away, except a `LEAVE` in the herd's own name. A
+  herd never drinks more than was ordered for it (src/station.stet, src/state.stet, src/herds.stet).
 - **In turn.** Each time the trough runs, only the first herd that's there and is owed water drinks,
-  and it does drink unless nothing is left but the reserve (src/herds.stet). How fast it drinks, and
-  that a whole fill arrives in the end, are only tested.
+  and it does drink unless nothing is left but the reserve and what's held from it (src/herds.stet).
+  That a whole fill arrives in the end is only tested.
+- **A booking holds.** In any minute when a herd behind a holding booking drinks, the reserve and all
+  that's held for that booking are left in the tank and trough. No order in another name changes a
+  booking (src/herds.stet, src/station.stet, src/state.stet). That the tank doesn't send held water
+  to the trough is only tested.
+- **It holds nothing from those ahead.** What a herd drinks in its turn is cut only by the holds of
+  bookings that are ahead of it in line. The household gets its whole draw if the tank has it
+  (src/herds.stet, src/station.stet).
 - **All the water is accounted for,** over any length of time (src/station.stet).
 - **Estimates use only what's been measured.** The recovery is learned from the gauge and the pump's
   meter alone. Every minute of a forecast runs at that rate, or at none if it isn't known yet
@@ -93,8 +113,10 @@ checked as it's read, for possible levels and orders.
 - Reading messages, wording replies, the rate limit, and keeping in step with the clock.
 - That orders and their numbers survive crashes, power cuts and a full disk, and are confirmed only
   once they're saved.
-- That `HERD` puts a herd at the end of the line, that `LEAVE` takes it out, and when an idle herd is
-  forgotten.
+- That `HERD` puts a herd at the end of the line, that `LEAVE` takes it out, that a herd keeps its
+  place through its own fills and as time passes, and when an idle herd is forgotten.
+- That `ASK` gives the same times as `BOOK` and `WATER` would, and what `STATUS` shows as held.
+- That data from before bookings still opens (test/before-bookings/).
 - How well the recovery is learned, and that it doesn't drift over months.
 - How good the estimates are: the six-day horizon, and that an offer or a finishing time counts on
   at most 300 L too much, whatever the weather and whenever a herd in line orders. An estimate isn't a
