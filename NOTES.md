@@ -1,10 +1,10 @@
 # Notes
 
 ## Open questions
-- **May a herd from which nothing is held empty the trough while the tank is below the reserve?**
-  The ticket's limit on drinking, read alone, would stop it. But a well where nobody books has to
-  answer as before, and a booking may hold nothing from a herd ahead of it. So it may, and that limit
-  applies only while something is held from the herd.
+- **May a small herd drink water that's held for a booking ahead of it?** The ticket has it drink as
+  though it stood at the front of the line, where nothing is held. But rule 7 must always hold, and the
+  ticket doesn't name it. So it may not: it goes first only for water that isn't held from it. A rider
+  behind a large booking can therefore still wait until morning.
 
 ## Rules that must always hold
 1. The pump never uncovers its intake, whatever is ordered. Once it has stopped for low water, it
@@ -20,10 +20,17 @@
 7. No herd behind mine in line ever drinks water that's held for me, whatever it orders and whenever
    it comes, even after a power cut.
 8. My booking holds nothing from a herd that was in line before me, or from the household.
+9. If my herd gives way, it keeps its place in line and all of its order. It loses only the water that
+   the small herd drinks and the minutes in which it drinks.
+10. A herd that needs more than 100 L never takes my turn from behind me.
 
 ## Other rules
-- Of the herds that are at the well and have water on order, the first announced drinks first. A herd
-  is taken to arrive when it said it would.
+- A herd is small if its whole need, as announced, is at most 100 L, whatever it has ordered or drunk.
+- Of the herds that are at the well and have water on order, the small ones drink first, even if a
+  larger one is booked or has begun. Among small herds, and among larger ones, the first announced
+  drinks first. A herd is taken to arrive when it said it would.
+- Holds go by place in line, for small herds too. In a minute when all the water is held from a small
+  herd, nobody gives way to it.
 - A fill needs an announced herd, and a herd's fills can't add up to more than it needs.
 - A booking joins the end of the line and orders all its water, in one step. It holds from 24 hours
   before its herd arrives, that minute included, until the herd is watered or leaves.
@@ -32,6 +39,7 @@
   booking, up to 4,000 L, and then 120 L more for a day of the household's draws.
 - If water is held from the herd whose turn it is, it drinks only what leaves that water and the
   reserve in the tank and trough together. The tank sends only what leaves as much in the tank.
+- A herd from which nothing is held may empty the trough, even while the tank is below the reserve.
 - A name has one herd at a time. To change it, leave and announce it again, at the end of the line.
 - A herd with nothing on order is forgotten a day after it arrived or last drank.
 - Water that a herd leaves in the trough goes toward the next herd's order.
@@ -39,8 +47,9 @@
   be read doesn't. Numbers are remembered for good, and if they fill the memory, new orders get `RETRY`.
 - Estimates are cautious. They assume that every herd orders all it needs, and that a well which
   hasn't been measured doesn't refill. They look six days ahead.
-- Every forecast allows for holds, including those that start or end on the way. `WATER` sets aside
-  what every herd in line still needs, booked or not, but not a hold's extra 120 L.
+- Every forecast allows for the small herds in line going first, and for holds, including those that
+  start or end on the way. `WATER` sets aside what every herd in line still needs, booked or not, but
+  not a hold's extra 120 L.
 - `ASK` changes nothing. It gives the time that `BOOK` would give under a new name, and the first
   minute, from the herd's arrival to 48 hours from now, for which `WATER` would offer its need.
 - For the days that haven't dawned, `WATER` assumes an overcast sky. A finishing time is the latest
@@ -70,6 +79,8 @@
   drinks first, which can make an earlier estimate hours too hopeful. `WATER` does set every
   announced herd's water aside, so one large herd that never comes makes it offer nothing until that
   herd is forgotten.
+- **Nothing reserves minutes.** A small herd that's announced later delays a larger one, even a booked
+  one. The well can't tell if a flock has been announced as many small herds.
 - **Nobody signs in.** Anyone who can reach the port can order or cancel in anyone's name. They can
   also fill the line with made-up herds, which shuts out real ones for three days, and then ask for
   estimates in a burst that keeps the server busy for some 20 seconds.
