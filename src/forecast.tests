@@ -235,7 +235,7 @@ test "a finishing time allows for a hold that starts on the way" {
   var station = station_at(22 * hour, 200)
   station.line.book("bat", 4000, station.now + day + 30)
   station.line.announce("tuya", 900, station.now)
-  station.line.announce("dorj", 30, station.now)
+  station.line.announce("dorj", 101, station.now)
   expect finish(station, "tuya") == station.now + 30
   expect finish(station, "dorj") is some(at) and at > day + 6 * hour
 }

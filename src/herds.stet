@@ -1,4 +1,4 @@
-// The herds that have been announced, in the order that they get their turn at the trough.
+// The herds in the order that they were announced, and whose turn it is at the trough.
 import bytes { Bytes }
 import ./calendar { Minute, day }
 import ./waterworks { Milliliters, Waterworks, liter, reserve }
@@ -9,6 +9,9 @@ pub const max_liters = 20_000
 
 // What the animals that fit around the trough drink in a minute.
 pub const drinking_flow = 30 * liter
+
+// A herd whose whole need is no more than this drinks before the larger ones.
+const max_small_need = 100 * liter
 
 // A hold counts no more orders than this, so that the pump has room to work.
 const max_held_orders = 4000 * liter
@@ -43,6 +46,8 @@ pub Herd is Bytes
 pub Line is Bytes
 
 pub fn Herd.is_watered(self) -> Bool { @drunk == @need }
+
+pub fn Herd.is_small(self) -> Bool { @need <= max_small_need }
 
 // The water that this herd is waiting at the trough for.
 fn Herd.due(self, now: Minute) -> Int {
@@ -206,8 +211,16 @@ pub spec fn Line.keeps_holds(self, before: Line, works: Waterworks, now: Minute)
   }
 }
 
-// Runs the trough for a minute, in which the first herd that has water due drinks what isn't held
-// from it. The trough is filled only as far as the orders of the herds that are here.
+// Returns the place of the herd whose turn it is, given that of the first with water due. Nobody
+// gives way to a small herd that can't drink, or it could wait for ever on a booking that's waiting
+// for it. No less is held from the small herds behind it, so they can't drink either.
+fn Line.turn(self, first: Size, works: Waterworks, now: Minute) -> Size {
+  small = @herds.find_where(herd => herd.is_small() and herd.due(now) > 0) else return first
+  if works.can_spare_any(@held_from(small, now)) { small } else { first }
+}
+
+// Runs the trough for a minute, in which the herd whose turn it is drinks what isn't held from it.
+// The trough is filled only as far as the orders of the herds that are here.
 pub fn Line.water(edit self, edit works: Waterworks, now: Minute) {
   claim works.total() + @total_drunk() == old works.total() + old @total_drunk()
   claim @total_ordered() == old @total_ordered()
@@ -249,13 +262,14 @@ pub fn Line.water(edit self, edit works: Waterworks, now: Minute) {
     }
   }
 
-  turn = @herds.find_where(herd => herd.due(now) > 0) else return
+  first = @herds.find_where(herd => herd.due(now) > 0) else return
+  turn = @turn(first, works, now)
   held = @held_from(turn, now)
-  due = @herds[turn..].sum(herd => herd.due(now))
-  prove due <= @herds[turn..].sum(herd => herd.ordered - herd.drunk) <= @total_owed()
+  due = @herds[first..].sum(herd => herd.due(now))
+  prove due <= @herds[first..].sum(herd => herd.ordered - herd.drunk) <= @total_owed()
   prove @total_owed() == @total_ordered() - @total_drunk()
   prove due >= @herds[turn].due(now)
-  prove @herds[..turn].sum(herd => herd.due(now)) >= 0
+  prove @herds[..first].sum(herd => herd.due(now)) >= 0
   prove due <= @herds.sum(herd => herd.due(now))
   prove due <= @herds.sum(herd => if herd.arrives <= now { herd.ordered - herd.drunk } else { 0 })
   prove every booking in 0..turn {

@@ -87,29 +87,65 @@ test "water that's already in the trough is held too" {
   expect line.liters_drunk() == [0, 80] and works.trough == 320 * liter
 }
 
-// A slow model of the trough's minute, from the ticket's words. Returns what the tank sends, and
-// what each herd has drunk afterward.
-fn model_minute(herds: [Herd], tank: Int, trough: Int, now: Minute) -> (Int, List<Int>) {
-  var drunk = herds.map(herd => herd.drunk), owed_ahead = 0, held = 0
-  owed_here = herds.filter(herd => herd.arrives <= now).sum(herd => herd.ordered - herd.drunk)
-  for place, herd in herds {
-    owed = herd.ordered - herd.drunk
-    if herd.arrives <= now and owed > 0 {
-      var sent = 40_000
-      for limit in [owed_here - trough, 400_000 - trough, tank - 500_000 - held] {
-        sent = min(sent, max(limit, 0))
-      }
+test "a small herd goes first by its whole need, and not by what it has ordered or has left" {
+  var line = Line(), works = Waterworks()
+  line.announce("bat", 1000, 0)
+  line.announce("dorj", 101, 0)
+  line.order_fill("dorj", 90)
+  for now in 0..3 { line.water(edit works, now) }
 
-      var gulp = min(30_000, min(owed, trough + sent))
-      if held > 0 { gulp = min(gulp, max(tank + trough - 500_000 - held, 0)) }
-      drunk[place] += gulp
-      return (sent, drunk)
-    }
+  line.announce("tuya", 100, 0)
+  for name in ["bat", "dorj", "tuya"] { line.order_fill(name, 11) }
+  line.water(edit works, 3)
+  expect line.liters_drunk() == [0, 90, 11]
+  line.water(edit works, 4)
+  expect line.liters_drunk() == [11, 90, 11]
+}
 
-    owed_ahead += owed
+test "a small herd may empty the trough below the reserve, unless a booking is ahead of it" {
+  var line = Line(), works = Waterworks()
+  is_booked = each(false, true)
+  if is_booked { line.book("bat", 500, 0) } else { line.announce("bat", 500, 0) }
+  line.order_everything()
+  line.book("tuya", 70, 0)
+  _ = works.fill_trough(40 * liter)
+  _ = works.draw_for_household(works.tank - 400 * liter)
+
+  for now in 0..3 { line.water(edit works, now) }
+  expect line.liters_drunk() == if is_booked { [40, 0] } else { [0, 40] }
+}
+
+// What's held from the herd in that place, from the tickets' words.
+fn model_held(herds: [Herd], place: Size, now: Minute) -> Int {
+  var owed_ahead = 0, held = 0
+  for herd in herds[..place] {
+    owed_ahead += herd.ordered - herd.drunk
     if herd.is_booked and now >= herd.arrives - 24 * 60 and herd.drunk < herd.need {
       held = min(owed_ahead, 4_000_000) + 120_000
     }
+  }
+
+  held
+}
+
+// A slow model of the trough's minute, in which the small herds and then the rest each try to drink
+// until one does. Returns what the tank sends, and what each herd has drunk afterward.
+fn model_minute(herds: [Herd], tank: Int, trough: Int, now: Minute) -> (Int, List<Int>) {
+  var drunk = herds.map(herd => herd.drunk)
+  owed_here = herds.filter(herd => herd.arrives <= now).sum(herd => herd.ordered - herd.drunk)
+  for place in List.filled_by(herds.size, i => i).sorted_by(i => herds[i].need > 100_000) {
+    herd = herds[place]
+    if herd.arrives > now { continue }
+    held = model_held(herds, place, now)
+    var sent = 40_000
+    for limit in [owed_here - trough, 400_000 - trough, tank - 500_000 - held] {
+      sent = min(sent, max(limit, 0))
+    }
+
+    var gulp = min(30_000, min(herd.ordered - herd.drunk, trough + sent))
+    if held > 0 { gulp = min(gulp, max(tank + trough - 500_000 - held, 0)) }
+    drunk[place] += gulp
+    if gulp > 0 { return (sent, drunk) }
   }
 
   (0, drunk)
@@ -119,9 +155,10 @@ test "the trough agrees with a slow model, through busy days of bookings, fills 
   seed: Int,
 ) {
   var line = Line(), works = Waterworks(), dice = random.new(seed)
+  has_riders = each(false, true)
   for now in 0..4 * day {
     name = Name("herd-{dice.below(6)}")
-    liters = Liters(1 + dice.below(3000))
+    liters = Liters(1 + dice.below(if has_riders and dice.below(3) > 0 { 110 } else { 3000 }))
     arrives = now + dice.below(3) * dice.below(day)
     {
       match dice.below(400) {

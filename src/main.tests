@@ -547,3 +547,131 @@ test "of bookings that arrive together for the same water, the one that's promis
     }
   })
 }
+
+const flock: List<Str> = ["HERD bat #1 300 sheep", "FILL bat #2 1500L"]
+
+test "a rider drinks before a flock that has begun, which then carries on" {
+  with_server(at: after_dusk, () => {
+    send_orders(flock)
+    wait(10m)
+    expect send("ASK 2 horses")
+      == "OK need 70L, done about Mon 21:13 if booked now, enough to spare at Mon 21:10"
+    expect send("BOOK tuya #1 2 horses")
+      == "OK tuya #1 booked, need 70L, ordered 70L, drunk 0L, done about Mon 21:13"
+    if each(false, true) {
+      power_loss()
+      start([])
+    }
+
+    wait(3m)
+    expect send("WHEN tuya").ends_with("all watered")
+    expect send("WHEN bat") == "OK bat need 1500L, ordered 1500L, drunk 300L, done about Mon 21:53"
+    wait(40m)
+    expect send("WHEN bat").ends_with("all watered")
+    expect send("STATUS").contains("tank 930L, trough 0L")
+  })
+}
+
+test "a rider on her way gets her water before a flock drinks the tank dry" {
+  with_server(at: after_dusk, () => {
+    send_orders(["HERD bat #1 480 sheep", "FILL bat #2 2400L", "HERD tuya #1 2 horses in 30m"])
+    expect send("FILL tuya #2 70L")
+      == "OK tuya #2 need 70L, ordered 70L, drunk 0L, done about Mon 21:33"
+    wait(2h)
+    expect send("WHEN tuya").ends_with("all watered")
+    expect send("WHEN bat") == "OK bat need 2400L, ordered 2400L, drunk 1930L, done about Tue 10:12"
+  })
+}
+
+test "a herd is small up to exactly 100 L" {
+  with_server(at: after_dusk, () => {
+    send_orders(flock)
+    expect send("ASK 20 sheep")
+      == "OK need 100L, done about Mon 21:04 if booked now, enough to spare at Mon 21:00"
+    expect send("ASK 13 sheep 9 goats")
+      == "OK need 101L, done about Mon 21:54 if booked now, enough to spare at Mon 21:00"
+  })
+}
+
+test "a flock can't become small by ordering a little" {
+  with_server(at: after_dusk, () => {
+    send_orders(flock)
+    send_orders(["HERD dorj #1 100 sheep", "FILL dorj #2 50L"])
+    wait(10m)
+    expect send("WHEN bat").contains("drunk 300L")
+    expect send("WHEN dorj").contains("drunk 0L")
+  })
+}
+
+test "small herds drink in the order that they were announced, and each is done when it was told" {
+  with_server(at: after_dusk, () => {
+    send_orders(flock)
+    send_orders(["HERD tuya #1 2 horses", "FILL tuya #2 70L"])
+    send_orders(["HERD dorj #1 1 camel", "FILL dorj #2 60L"])
+    (name, minutes) = each(("tuya", 3), ("dorj", 5), ("bat", 55))
+    expect send("WHEN {name}").ends_with("done about Mon 21:{minutes.zero_pad(2)}")
+    wait(1m * (minutes - 1))
+    expect not send("WHEN {name}").ends_with("all watered")
+    wait(1m)
+    expect send("WHEN {name}").ends_with("all watered")
+  })
+}
+
+test "a flock gives way only for what a small herd has ordered" {
+  with_server(at: after_dusk, () => {
+    send_orders(flock)
+    send_orders(["HERD tuya #1 2 horses", "FILL tuya #2 35L"])
+    wait(10m)
+    expect send("WHEN tuya").contains("drunk 35L")
+    expect send("WHEN bat").contains("drunk 240L")
+  })
+}
+
+test "a booked flock gives way too" {
+  with_server(at: after_dusk, () => {
+    send_orders(["BOOK bat #1 200 sheep"])
+    expect send("BOOK tuya #1 1 camel").ends_with("done about Mon 21:02")
+    expect send("WHEN bat")
+      == "OK bat booked, need 1000L, ordered 1000L, drunk 0L, done about Mon 21:36"
+  })
+}
+
+test "a small herd gets none of the reserve" {
+  with_server(at: after_dusk, () => {
+    send_orders(["HERD bat #1 480 sheep", "FILL bat #2 2400L"])
+    wait(2h)
+    expect send("BOOK tuya #1 2 horses")
+      == "OK tuya #1 booked, need 70L, ordered 70L, drunk 0L, done about Tue 08:38"
+    wait(1h)
+    expect send("WHEN tuya").contains("drunk 0L")
+    expect send("STATUS").contains("tank 500L")
+  })
+}
+
+test "a small herd leaves what's held for a booking ahead of it, and doesn't hold that herd up" {
+  with_server(at: after_dusk, () => {
+    // Of the 2,000 L above the reserve, 1,970 L are held.
+    send_orders(["BOOK bat #1 370 sheep"])
+    expect send("BOOK tuya #1 2 horses").ends_with("done about Mon 22:05")
+    expect send("WHEN bat").ends_with("done about Mon 22:03")
+    wait(63m)
+    expect send("WHEN bat").ends_with("all watered")
+    expect send("WHEN tuya").contains("drunk 30L")
+    wait(2m)
+    expect send("WHEN tuya").ends_with("all watered")
+  })
+}
+
+test "riders who call together can't drink a booking's water between them" {
+  with_server(at: after_dusk, () => {
+    send_orders(["BOOK bat #1 350 sheep in 1h"])
+    _ = simulate(only: [], () => {
+      tasks.map_index(3, i => send("BOOK rider-{i} #1 20 sheep", "phone-{i}"))
+    })
+
+    wait(1h)
+    expect send("STATUS").contains("tank 2370L, trough 0L")
+    wait(59m)
+    expect send("WHEN bat").ends_with("all watered")
+  })
+}

@@ -66,6 +66,11 @@ pub fn Waterworks.pump(self, sunshine: Percent) -> Pump {
   if sunshine < min_sunshine { :no_sun } else { :running }
 }
 
+// Whether there's any water for a herd from which that much is held.
+pub fn Waterworks.can_spare_any(self, held: Milliliters) -> Bool {
+  @tank + @trough > reserve + held or (held == 0 and @trough > 0)
+}
+
 // ## Flows
 // Each of these runs for a minute, and returns how much water it moved.
 
