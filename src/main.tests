@@ -675,3 +675,21 @@ test "riders who call together can't drink a booking's water between them" {
     expect send("WHEN bat").ends_with("all watered")
   })
 }
+
+// The last build in which nobody gave way wrote this folder, at 10:36 on Friday 8 January 2027. Bat
+// had just booked 1,500 L, and Tuya, who was ten minutes away, had been told 11:29.
+const before_small_herds = embed "../test/before-small-herds/"
+
+test "a small herd in data from an earlier build goes first too" {
+  scenarios.run(main, autostart: false, settings: ["--listen", "127.0.0.1:8090"], () => {
+    for (name, contents) in before_small_herds { scenarios.write_file("data/{name}", contents) }
+    move_clock(Moment.from_seconds(1_799_375_760) - Clock.now())
+    start([])
+    expect send("FILL tuya #2 70L")
+      == "SEEN tuya #2 need 70L, ordered 70L, drunk 0L, done about Fri 10:49"
+    wait(13m)
+    expect send("WHEN tuya").ends_with("all watered")
+    expect send("WHEN bat")
+      == "OK bat booked, need 1500L, ordered 1500L, drunk 300L, done about Fri 11:29"
+  })
+}

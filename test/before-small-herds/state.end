@@ -1,0 +1,2 @@
+
+1310939559 2628 8 2 1998
