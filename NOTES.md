@@ -60,6 +60,9 @@
   they order at the last moment that still lets them drink before mine. It takes my own herd to have
   ordered by the time it arrives. If there's a booking behind my herd, it also tries the herds in
   between ordering at the last moment and the rest ordering now, since less is held that way.
+- For a herd that would give way to mine, that last moment is just in time to drink before I arrive.
+  For one that goes before mine, even a small herd behind me, it's when I arrive. Where a hold could
+  make the other of those two times worse for me, that's tried too.
 - The household draws 40 L at 07:00, 13:00 and 19:00, and may use its reserve. `WATER` sets one such
   draw aside.
 - The sun is up from 06:00 to 20:00 all year. A day is clear, cloudy or overcast, and the pump needs
@@ -88,8 +91,8 @@
   - Weather that the forecast didn't try, or an order at another time, shifts the pump's waits for
     the well. That can hold back up to 300 L until a wait ends, which at a slow well can take a day.
     If a herd that's ahead in line arrives meanwhile, mine waits for that one too.
-  - Among several bookings, herds that order at times which the forecast didn't try can change what's
-    held.
+  - Where there's a booking in line, herds that order at times which the forecast didn't try can
+    change what's held. A small herd that was told minutes may then wait until the next day.
   - A well that slows down is overrated until it has been measured again. That takes two or three
     days while herds use it, and about two weeks while only the household does.
 - **The date is read only at startup,** so a clock that jumps can't disturb the well. If the clock is

@@ -1,7 +1,7 @@
 // Estimates, made by running a copy of the station ahead on what the controller knows. Nothing here
 // is given the well's true recovery.
 import ./calendar { Minute, day, hour }
-import ./herds { Liters, Name, Refusal, drinking_flow }
+import ./herds { Line, Liters, Name, Refusal, drinking_flow }
 import ./station { Station, household_draw }
 import ./sun { Sky }
 import ./waterworks { Recovery, liter, reserve, tank_capacity, trough_capacity }
@@ -51,46 +51,62 @@ fn Forecast.run_until(edit self, end: Minute) {
   }
 }
 
-// Runs to `end`, with the herds behind that place in line ordering all they need after a delay.
-fn Forecast.with_late_orders(self, place: Size, delay: Int, end: Minute) -> Forecast {
+// Runs to `end`, with the herds in those places ordering all they need after a delay.
+fn Forecast.with_late_orders(self, places: [Int], delay: Int, end: Minute) -> Forecast {
   var trial = copy self
   trial.run_until(@station.now + delay)
-  trial.station.line.order_everything(from: place + 1)
+  trial.station.line.order_everything_for(places)
   trial.run_until(end)
   trial
 }
 
-// Runs until the herd in that place arrives, leaving it the least water. The later the others
-// drink, the less the pump can replace. So those ahead of it haven't ordered yet, and those behind
-// it, which will have to give way, have ordered as late as they could without getting less.
-fn Forecast.driest_on_arrival(self, place: Size, arrival: Minute) -> Forecast {
-  at_once = @with_late_orders(place, 0, arrival)
-  behind = @station.line.herds[place + 1..]
-  if behind.all(herd => herd.ordered == herd.need or herd.arrives >= arrival) { return at_once }
+// Runs until a herd arrives, leaving it the least water. The later the others drink, the less the
+// pump can replace. So those in the `early` places, which have to drink before then, have ordered
+// as late as they could without getting less, and the rest haven't ordered yet.
+fn Forecast.driest_on_arrival(self, early: [Int], arrival: Minute) -> Forecast {
+  at_once = @with_late_orders(early, 0, arrival)
+  others = early.map(i => @station.line.herds[i])
+  if others.all(herd => herd.ordered == herd.need or herd.arrives >= arrival) { return at_once }
 
   delay = (arrival - @station.now).partition_point(minutes => {
-    later = @with_late_orders(place, minutes + 1, arrival)
+    later = @with_late_orders(early, minutes + 1, arrival)
     later.station.line.thirst() <= at_once.station.line.thirst()
   })
 
-  @with_late_orders(place, delay, arrival)
+  @with_late_orders(early, delay, arrival)
 }
 
-// Runs until the herd in that place arrives, with little held from the herds behind a booking,
-// which order at once. An order from a herd in between would add to the hold, so those come only
-// just in time to be drunk. Returns none if there's no such order to come.
-fn Forecast.least_held_on_arrival(self, place: Size, arrival: Minute) -> Forecast? {
-  behind = @station.line.herds[place + 1..]
-  between = behind[..try behind.find_last_where(herd => herd.is_booked and not herd.is_watered())]
-  if between.all(herd => herd.ordered == herd.need) { return none }
+// Runs until a herd arrives, with little held from the `early` herds behind the last booking, which
+// order at once. An order from one that's ahead of the booking would add to the hold, so those come
+// only just in time to be drunk. Returns none if there's no such order to come.
+fn Forecast.least_held_on_arrival(self, early: [Int], arrival: Minute) -> Forecast? {
+  line = @station.line
+  booking = try line.herds.find_last_where(herd => herd.has_booking())
+  ahead = early.filter(i => i < booking and line.herds[i].ordered < line.herds[i].need)
+  if ahead.is_empty() { return none }
 
-  drinking_time = between.sum(herd => {
+  drinking_time = ahead.sum(i => {
+    herd = line.herds[i]
     min((herd.need - herd.ordered).ceil_div(drinking_flow), max(arrival - herd.arrives, 0))
   })
 
   var trial = copy self
-  trial.station.line.order_everything(from: place + 1 + between.size)
-  trial.with_late_orders(place, max(arrival - drinking_time - @station.now, 0), arrival)
+  trial.station.line.order_everything_for(early.filter(i => i > booking))
+  trial.with_late_orders(ahead, max(arrival - drinking_time - @station.now, 0), arrival)
+}
+
+// Returns the places of the herds that delay the one in that place most by ordering before it
+// arrives. Those are the herds that would give way to it. But holds go by place in line, so there
+// may be a second list to try. A small herd that's behind it could be held back once it has
+// ordered, and what's ordered ahead of a booking that's ahead of it is held from it until that's
+// drunk.
+fn early_orderers(line: Line, place: Size) -> List<List<Int>> {
+  places = List.filled_by(line.herds.size, i => i)
+  booking = line.herds[..place].find_last_where(herd => herd.has_booking())
+  past_bookings = places[(booking.map(at => at + 1) else 0)..]
+  by_turn = places.filter(i => line.gives_way(i, to: place))
+  by_hold = past_bookings.filter(i => i > place or line.gives_way(i, to: place))
+  if by_hold == by_turn { [by_turn] } else { [by_turn, by_hold] }
 }
 
 // Returns when the herd in that place is watered, if every herd now orders all that it needs.
@@ -184,13 +200,19 @@ fn finish_under(station: Station, place: Size, outlook: Outlook) -> Minute? {
 
   arrival = max(station.line.herds[place].arrives, station.now)
   horizon = station.now + horizon_days * day
-  if_late = try Forecast(station, outlook).driest_on_arrival(place, arrival).finish(place, horizon)
-  if arrival == station.now { return if_late }
+  start = Forecast(station, outlook)
 
-  // Prompt orders can be worse, if they leave the pump waiting for the well.
-  latest = max(if_late, try Forecast(station, outlook).finish(place, horizon))
-  least_held = Forecast(station, outlook).least_held_on_arrival(place, arrival) else return latest
-  max(latest, try least_held.finish(place, horizon))
+  // Prompt orders can be the worst, if they leave the pump waiting for the well.
+  var latest = try (copy start).finish(place, horizon)
+  if arrival == station.now { return latest }
+
+  for early in early_orderers(station.line, place) {
+    latest = max(latest, try start.driest_on_arrival(early, arrival).finish(place, horizon))
+    least_held = start.least_held_on_arrival(early, arrival) else continue
+    latest = max(latest, try least_held.finish(place, horizon))
+  }
+
+  latest
 }
 
 // Returns the liters that a newcomer could drink at that time without waiting for the pump.

@@ -265,7 +265,7 @@ test "a finishing time doesn't count on a hold for water that another herd hasn'
   if has_ordered { station.line.order_fill("tuya", 2000) }
   estimate = finish(station, "tuya")
 
-  station.line.order_everything(from: 3)
+  station.line.order_everything_for([3])
   var latest = 0
   for order_time in station.now..=arrival {
     var trial = copy station
@@ -279,6 +279,87 @@ test "a finishing time doesn't count on a hold for water that another herd hasn'
   }
 
   expect estimate == latest
+}
+
+// Returns the latest that the herd in one place is watered, whenever the herd in another orders.
+// The sky is as it is today, and then overcast.
+fn worst_finish(station: Station, place: Size, other: Size) -> Minute {
+  var latest = 0
+  for order_time in station.now..station.line.herds[place].arrives + hour {
+    var trial = copy station
+    while not trial.line.herds[place].is_watered() {
+      if trial.now == order_time { trial.line.order_everything_for([other]) }
+      _ = trial.step(if trial.now < day { :clear } else { :overcast }, 200)
+    }
+
+    latest = max(latest, trial.now)
+  }
+
+  latest
+}
+
+test "a rider's finishing time allows for a flock that orders just in time to drink before her" {
+  var station = station_at(13 * hour, 200)
+  (flock, rider) = each((0, 1), (1, 0))
+  for place in 0..2 {
+    if place == flock {
+      station.line.announce("bat", Liters(each(2000, 4800)), station.now)
+    }
+
+    if place == rider { station.line.book("tuya", 70, 23 * hour) }
+  }
+
+  expect finish(station, "tuya") == worst_finish(station, rider, flock)
+}
+
+test "a flock's finishing time allows for a rider who orders once it has begun" {
+  var station = Station(0)
+  station.line.book("bat", 900, hour)
+  station.line.announce("tuya", 70, each(0, hour + 10))
+  expect finish(station, "bat") == hour + 33
+  expect worst_finish(station, 0, 1) == hour + 33
+}
+
+test "a flock's finishing time allows for a rider who drinks before its own order is held" {
+  var station = Station(0)
+  station.line.announce("bat", 1950, hour)
+  station.line.book("dorj", 200, 20 * hour)
+  station.line.announce("tuya", 70, 0)
+  estimate = finish(station, "bat")
+
+  station.line.order_fill("tuya", 70)
+  station.run_until(hour, 200)
+  station.line.order_fill("bat", 1950)
+  while not station.line.herds[0].is_watered() { _ = station.step(:overcast, 0) }
+  expect estimate == station.now and station.now > 6 * hour
+}
+
+test "a rider's finishing time allows for a late order that a booking ahead of her holds" {
+  var station = station_at(13 * hour, 200)
+  arrival = 23 * hour
+  station.line.announce("dorj", 2000, station.now)
+  station.line.book("bat", 1000, arrival + 6 * hour)
+  station.line.announce("nara", 1500, station.now)
+  station.line.book("tuya", 70, arrival)
+  estimate = finish(station, "tuya")
+
+  station.run_until(arrival - hour, 200)
+  station.line.order_fill("nara", 1500)
+  expect estimate == worst_finish(station, 3, 0) and estimate is some(at) and at > day
+}
+
+test "a rider's finishing time doesn't count on a hold for water that a flock hasn't ordered" {
+  var station = Station(0)
+  station.line.announce("bat", 1000, 0)
+  station.line.book("tuya", 70, 4 * hour)
+  station.line.announce("nara", 3000, 0)
+  station.line.order_fill("nara", 3000)
+  estimate = finish(station, "tuya")
+
+  station.run_until(3 * hour, 200)
+  station.line.order_fill("bat", 1000)
+  while not station.line.herds[1].is_watered() { _ = station.step(:overcast, 0) }
+  expect estimate == station.now and station.now > 6 * hour
 }
 
 type Visit = announced | ordered | booked

@@ -47,6 +47,8 @@ pub Line is Bytes
 
 pub fn Herd.is_watered(self) -> Bool { @drunk == @need }
 
+pub fn Herd.has_booking(self) -> Bool { @is_booked and not @is_watered() }
+
 pub fn Herd.is_small(self) -> Bool { @need <= max_small_need }
 
 // The water that this herd is waiting at the trough for.
@@ -167,9 +169,16 @@ pub fn Line.order_fill(edit self, name: Name, liters: Liters) fails Refusal {
   herd.ordered += liters * liter
 }
 
-// For forecasts, which assume that every herd from that place on will drink its fill.
-pub fn Line.order_everything(edit self, from: Size = 0) {
-  for edit herd in @herds[from..] { herd.ordered = herd.need }
+// These two are for forecasts, which assume that every herd will drink its fill.
+pub fn Line.order_everything(edit self) {
+  for edit herd in @herds { herd.ordered = herd.need }
+}
+
+pub fn Line.order_everything_for(edit self, places: [Int]) {
+  for place in places {
+    edit herd = @herds[place]
+    herd.ordered = herd.need
+  }
 }
 
 // Cancels the herd's orders. What's already in the trough goes toward the next herd's.
@@ -209,6 +218,12 @@ pub spec fn Line.keeps_holds(self, before: Line, works: Waterworks, now: Minute)
       }
     }
   }
+}
+
+// Whether the herd in one place drinks after the herd in another, when both can drink.
+pub fn Line.gives_way(self, place: Size, to: Size) -> Bool {
+  is_other_small = @herds[to].is_small()
+  if @herds[place].is_small() == is_other_small { place > to } else { is_other_small }
 }
 
 // Returns the place of the herd whose turn it is, given that of the first with water due. Nobody

@@ -21,6 +21,7 @@ claim never uses Line.leave except [State.submit]
 
 // Only a forecast, which works on a copy, orders water that nobody asked for.
 claim never uses Line.order_everything except [forecast.finish]
+claim never uses Line.order_everything_for except [forecast.finish]
 claim never uses Line.book except [State.submit, forecast.finish_if_booked]
 
 // No herd drinks except in its turn, where holds are kept.
