@@ -1,7 +1,7 @@
 // The herds in the order that they were announced, and whose turn it is at the trough.
 import bytes { Bytes }
 import ./calendar { Minute, day }
-import ./waterworks { Milliliters, Waterworks, liter, reserve }
+import ./waterworks { Milliliters, Waterworks, liter, reserve, trough_capacity }
 
 // These quotas are far more than one well can serve.
 pub const max_herds = 200
@@ -230,8 +230,21 @@ pub fn Line.gives_way(self, place: Size, to: Size) -> Bool {
 // gives way to a small herd that can't drink, or it could wait for ever on a booking that's waiting
 // for it. No less is held from the small herds behind it, so they can't drink either.
 fn Line.turn(self, first: Size, works: Waterworks, now: Minute) -> Size {
-  small = @herds.find_where(herd => herd.is_small() and herd.due(now) > 0) else return first
+  behind =
+    @herds[first..].find_where(herd => herd.is_small() and herd.due(now) > 0) else return first
+  small = first + behind
   if works.can_spare_any(@held_from(small, now)) { small } else { first }
+}
+
+// Adds up what's due from that place on, but stops once that would fill the trough.
+fn Line.due_from(self, first: Size, now: Minute) -> Int {
+  var due = 0
+  for herd in @herds[first..] {
+    due += herd.due(now)
+    if due >= trough_capacity { break }
+  }
+
+  due
 }
 
 // Runs the trough for a minute, in which the herd whose turn it is drinks what isn't held from it.
@@ -280,7 +293,7 @@ pub fn Line.water(edit self, edit works: Waterworks, now: Minute) {
   first = @herds.find_where(herd => herd.due(now) > 0) else return
   turn = @turn(first, works, now)
   held = @held_from(turn, now)
-  due = @herds[first..].sum(herd => herd.due(now))
+  due = @due_from(first, now)
   prove due <= @herds[first..].sum(herd => herd.ordered - herd.drunk) <= @total_owed()
   prove @total_owed() == @total_ordered() - @total_drunk()
   prove due >= @herds[turn].due(now)
