@@ -70,13 +70,24 @@ pub fn Line.herd(self, name: Str) -> read Herd? { @herds.first_where(herd => her
 // What the herds have yet to drink, including those that are still on their way.
 pub fn Line.thirst(self) -> Int { @herds.sum(herd => herd.need - herd.drunk) }
 
-// These two give the rules for a hold in their own numbers, apart from the code that they check.
+// These three give the rules for a hold in their own numbers, apart from the code that they check.
 pub spec fn Herd.holds_at(self, now: Minute) -> Bool {
   @is_booked and now >= @arrives - 24 * 60 and @drunk < @need
 }
 
 pub spec fn Line.held_for(self, booking: Size) -> Int {
   min(@herds[..booking + 1].sum(herd => herd.ordered - herd.drunk), 4_000_000) + 120_000
+}
+
+spec fn Line.held_ahead_of(self, place: Size, now: Minute) -> Int {
+  booking = @herds[..place].find_last_where(herd => herd.holds_at(now)) else return 0
+  @held_for(booking)
+}
+
+// No less is held from a herd than from one that's ahead of it.
+proof fn holds_grow(line: Line, ahead: Size, behind: Size, now: Minute) {
+  require ahead <= behind <= line.herds.size
+  claim 0 <= line.held_ahead_of(ahead, now) <= line.held_ahead_of(behind, now)
 }
 
 // What bookings hold from the herd in that place. The herds ahead of a booking may drink before it,
@@ -89,6 +100,7 @@ pub fn Line.held_from(self, place: Size, now: Minute) -> Milliliters {
 
   claim (result > 0) == @herds[..place].any(herd => herd.holds_at(now))
   claim result == 0 or any i in 0..place { @herds[i].holds_at(now) and result == @held_for(i) }
+  claim result == @held_ahead_of(place, now)
 
   booking = @herds[..place].find_last_where(herd => herd.is_holding(now)) else return 0
   owed = @herds[..booking + 1].sum(herd => herd.ordered - herd.drunk)
@@ -209,6 +221,22 @@ spec fn within_reach(works: Waterworks, held: Int) -> Int {
   works.trough + works.tank - reserve - held
 }
 
+spec fn Line.can_drink(self, place: Size, works: Waterworks, now: Minute) -> Bool {
+  @herds[place].is_waiting(now) and within_reach(works, @held_ahead_of(place, now)) > 0
+}
+
+// The turn is the first small herd's that's waiting, if it can drink. If no small herd can, it's
+// the first herd's that's waiting.
+spec fn Line.has_turn(self, place: Size, works: Waterworks, now: Minute) -> Bool {
+  if not @can_drink(place, works, now) { return false }
+  if @herds[place].need <= 100_000 {
+    return not @herds[..place].any(ahead => ahead.need <= 100_000 and ahead.is_waiting(now))
+  }
+
+  not @herds[..place].any(ahead => ahead.is_waiting(now))
+    and every i in 0..@herds.size { @herds[i].need > 100_000 or not @can_drink(i, works, now) }
+}
+
 // If a herd behind a holding booking has drunk since `before`, that booking's water is still there.
 pub spec fn Line.keeps_holds(self, before: Line, works: Waterworks, now: Minute) -> Bool {
   every i in 0..before.herds.size {
@@ -230,14 +258,41 @@ pub fn Line.gives_way(self, place: Size, to: Size) -> Bool {
 // gives way to a small herd that can't drink, or it could wait for ever on a booking that's waiting
 // for it. No less is held from the small herds behind it, so they can't drink either.
 fn Line.turn(self, first: Size, works: Waterworks, now: Minute) -> Size {
+  proved require first < @herds.size and @herds[first].is_waiting(now)
+  proved require every i in 0..first { not @herds[i].is_waiting(now) }
+  claim first <= result < @herds.size and @herds[result].is_waiting(now)
+  claim result == first or @herds[result].need <= 100_000
+  claim every i in 0..@herds.size {
+    @has_turn(i, works, now) == (i == result and @can_drink(result, works, now))
+  }
+
+  claim every i in 0..@herds.size {
+    if @can_drink(i, works, now) { @can_drink(result, works, now) }
+  }
+
+  prove every i in first..@herds.size {
+    0 <= @held_ahead_of(first, now) <= @held_ahead_of(i, now)
+  } by {
+    holds_grow(self, first, i, now)
+  }
+
   behind =
     @herds[first..].find_where(herd => herd.is_small() and herd.due(now) > 0) else return first
   small = first + behind
+  prove every i in small..@herds.size {
+    0 <= @held_ahead_of(small, now) <= @held_ahead_of(i, now)
+  } by {
+    holds_grow(self, small, i, now)
+  }
+
   if works.can_spare_any(@held_from(small, now)) { small } else { first }
 }
 
 // Adds up what's due from that place on, but stops once that would fill the trough.
 fn Line.due_from(self, first: Size, now: Minute) -> Int {
+  spec all_due = @herds[first..].sum(herd => herd.due(now))
+  claim min(all_due, trough_capacity) <= result <= all_due
+
   var due = 0
   for herd in @herds[first..] {
     due += herd.due(now)
@@ -268,13 +323,28 @@ pub fn Line.water(edit self, edit works: Waterworks, now: Minute) {
       <= @herds.sum(herd => if herd.arrives <= now { herd.ordered - herd.drunk } else { 0 })
   }
 
-  // **In turn.** Only the first herd that's here and owed water drinks. It does drink, unless
-  // there's nothing left but the reserve and what's held from it.
+  // **In turn.** The herd whose turn it is drinks, and no other does.
   claim every i, herd in old @herds {
-    (@herds[i].drunk > herd.drunk)
-      == (herd.is_waiting(now)
-        and not (old @herds)[..i].any(ahead => ahead.is_waiting(now))
-        and within_reach(old works, (old self).held_from(i, now)) > 0)
+    (@herds[i].drunk > herd.drunk) == (old self).has_turn(i, old works, now)
+  }
+
+  // **Never from behind.** A herd that needs over 100 L doesn't drink while one ahead of it waits.
+  claim every i, herd in old @herds {
+    if @herds[i].drunk > herd.drunk and herd.need > 100_000 {
+      not (old @herds)[..i].any(ahead => ahead.is_waiting(now))
+    }
+  }
+
+  // **No minute is lost.** A herd that could drink waits only while another really does.
+  claim every i in 0..@herds.size {
+    if (old self).can_drink(i, old works, now) { @total_drunk() > old @total_drunk() }
+  }
+
+  // One herd drinks at a time.
+  claim every i, herd in old @herds {
+    if @herds[i].drunk > herd.drunk {
+      @herds[i].drunk - herd.drunk == @total_drunk() - old @total_drunk()
+    }
   }
 
   // **Held.** A herd that drinks leaves the reserve, and what's held for each booking ahead of it.
@@ -296,7 +366,7 @@ pub fn Line.water(edit self, edit works: Waterworks, now: Minute) {
   due = @due_from(first, now)
   prove due <= @herds[first..].sum(herd => herd.ordered - herd.drunk) <= @total_owed()
   prove @total_owed() == @total_ordered() - @total_drunk()
-  prove due >= @herds[turn].due(now)
+  prove due >= min(@herds[turn].due(now), trough_capacity)
   prove @herds[..first].sum(herd => herd.due(now)) >= 0
   prove due <= @herds.sum(herd => herd.due(now))
   prove due <= @herds.sum(herd => if herd.arrives <= now { herd.ordered - herd.drunk } else { 0 })
