@@ -1,6 +1,6 @@
 #!/bin/bash
 # Runs the built server with the longest line of the largest herds, kills it, and repeats every fill.
-# Then it does the same with bookings.
+# Then it does the same with bookings, and last fills the line with riders and the largest herds.
 # The test runner sets PROGRAM and PORT.
 set -e
 trap 'kill "$pid" 2> /dev/null || true' EXIT
@@ -70,6 +70,22 @@ for name in $names; do
   expect_reply "BOOK $name #4 4000 sheep in 24h" "SEEN $name #4 booked, need 20000L, ordered 20000L*"
 done
 expect_reply 'STATUS' 'OK *, held 4120L'
+
+for name in $names; do
+  expect_reply "LEAVE $name #5" "OK $name #5 not in line"
+done
+
+# None of these has ordered, and there are bookings among them, so each reply tries every forecast.
+crash_and_restart
+for i in $(seq 199); do
+  case $i in
+    5 | 190) expect_reply "BOOK mixed-$i #1 1 goat in 48h" "OK mixed-$i #1 booked, need 4L*" ;;
+    *0) expect_reply "HERD mixed-$i #1 20 sheep in 48h" "OK mixed-$i #1 need 100L*" ;;
+    *) expect_reply "HERD mixed-$i #1 4000 sheep" "OK mixed-$i #1 need 20000L*" ;;
+  esac
+done
+expect_reply 'WHEN mixed-100' 'OK mixed-100 need 100L, ordered 0L*'
+expect_reply 'ASK 20 sheep in 48h' 'OK need 100L, *'
 
 kill "$pid"
 wait "$pid" || { echo "it didn't exit cleanly on SIGTERM"; exit 1; }
