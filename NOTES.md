@@ -86,7 +86,7 @@
   one. The well can't tell if a flock has been announced as many small herds.
 - **Nobody signs in.** Anyone who can reach the port can order or cancel in anyone's name. They can
   also fill the line with made-up herds, which shuts out real ones for three days, and then ask for
-  estimates in a burst that keeps the server busy for some 20 seconds.
+  estimates in a burst that keeps the server busy for some 40 seconds.
 - **An estimate is no guarantee, even for a booking.** It can be too hopeful in three ways.
   - Weather that the forecast didn't try, or an order at another time, shifts the pump's waits for
     the well. That can hold back up to 300 L until a wait ends, which at a slow well can take a day.

@@ -45,14 +45,28 @@ Give each new order a number `#n` that you have never used under that name. If y
 `RETRY`, send the very same message again. `OK` means that it's accepted, `SEEN` that it was accepted
 before and nothing more was done, and `NO` that it's refused.
 
+## A few animals go first
+If your whole herd needs at most 100 L, as two horses or twenty sheep do, it's small. While it's at
+the well with water on order, it drinks before any larger herd, even one that's booked or has begun.
+There's nothing extra to send. What counts is the need that you announced, so a flock can't become
+small by ordering a little at a time. Among small herds, the first announced drinks first.
+
+If your herd gives way, it keeps its place in line and all of its order, and carries on once the small
+herd has drunk what it ordered. Finishing times and `ASK` allow for the small herds that are in line,
+so ask `WHEN` again if a rider turns up.
+
+**A small herd can't drink what's held for a booking ahead of it,** or the household's reserve. If
+that's all the water there is, it waits, and the herds ahead of it carry on.
+
 ## Bookings
 Only a booking reserves water. From 24 hours before your herd arrives, until it's watered or leaves,
 the herds behind it in line must leave what's on order for it and for the herds ahead of it. That
 counts up to 4,000 L, so that the pump has room to work, and 120 L more are held for the household.
 
 **A herd ahead of you in line can still drink before your booking,** even if it orders after you
-booked, so the time that you're told is an estimate and no guarantee. `WATER` sets aside only 40 L
-for the household, so while a booking holds, the last 80 L of an offer may have to wait.
+booked, and a small herd behind you can take your turn for water that isn't held. So the time that
+you're told is an estimate and no guarantee. `WATER` sets aside only 40 L for the household, so while
+a booking holds, the last 80 L of an offer may have to wait.
 
 ## The well
 The water rests 300 cm deep, at 10 L a centimeter, and the intake is at 50 cm. The pump stops at
@@ -80,13 +94,18 @@ For an estimate, it runs a copy of the station ahead at that rate (src/forecast.
 - **No fill or booking is lost.** However much time passes, what the herds are owed falls only by
   what they drink from the trough. No order takes it away, except a `LEAVE` in the herd's own name. A
   herd never drinks more than was ordered for it (src/station.stet, src/state.stet, src/herds.stet).
-- **In turn.** Each time the trough runs, only the first herd that's there and is owed water drinks,
-  and it does drink unless nothing is left but the reserve and what's held from it (src/herds.stet).
-  That a whole fill arrives in the end is only tested.
-- **A booking holds.** In any minute when a herd behind a holding booking drinks, the reserve and all
-  that's held for that booking are left in the tank and trough. No order in another name changes a
-  booking (src/herds.stet, src/station.stet, src/state.stet). That the tank doesn't send held water
-  to the trough is only tested.
+- **In turn.** Each time the trough runs, at most one herd drinks. Of those that are there and are
+  owed water, it's the first small one, or the first in line if no small one can drink. A herd can
+  drink unless nothing is left but the reserve and what's held from it. A herd that needs over 100 L
+  never drinks while one ahead of it is waiting (src/herds.stet). That a whole fill arrives in the
+  end is only tested.
+- **Giving way.** Running the trough changes no herd's place in line or its order. A herd that could
+  drink waits only in a minute when another really does, and no water is lost but what that one
+  drinks (src/herds.stet).
+- **A booking holds.** In any minute when a herd behind a holding booking drinks, however small, the
+  reserve and all that's held for that booking are left in the tank and trough. No order in another
+  name changes a booking (src/herds.stet, src/station.stet, src/state.stet). That the tank doesn't
+  send held water to the trough is only tested.
 - **It holds nothing from those ahead.** What a herd drinks in its turn is cut only by the holds of
   bookings that are ahead of it in line. The household gets its whole draw if the tank has it
   (src/herds.stet, src/station.stet).
@@ -116,8 +135,9 @@ checked as it's read, for possible levels and orders.
 - That `HERD` puts a herd at the end of the line, that `LEAVE` takes it out, that a herd keeps its
   place through its own fills and as time passes, and when an idle herd is forgotten.
 - That `ASK` gives the same times as `BOOK` and `WATER` would, and what `STATUS` shows as held.
-- That data from before bookings still opens (test/before-bookings/).
+- That finishing times allow for small herds going first, including when another herd orders late.
+- That data from earlier builds still opens (test/before-bookings/, test/before-small-herds/).
 - How well the recovery is learned, and that it doesn't drift over months.
-- How good the estimates are: the six-day horizon, and that an offer or a finishing time counts on
-  at most 300 L too much, whatever the weather and whenever a herd in line orders. An estimate isn't a
-  guarantee, and NOTES.md says when one can be too hopeful.
+- How good the estimates are: the six-day horizon, and that where nobody books, an offer or a
+  finishing time counts on at most 300 L too much, whatever the weather and whenever a herd in line
+  orders. An estimate isn't a guarantee, and NOTES.md says when one can be too hopeful.
