@@ -79,49 +79,50 @@ For an estimate, it runs a copy of the station ahead at that rate (src/forecast.
 
 ## What's proved
 - **The intake** is always under at least 10 cm of water. Once the pump has stopped for low water,
-  the level doesn't fall until it has been back to the restart level. That's proved of each flow and
-  each simulated minute (src/waterworks.stet, src/station.stet).
-- **The reserve.** In a minute when the herds are sent water, by whatever tap, the whole reserve is
-  left in the tank. Over any length of time, only the household's draws can eat into it
-  (src/station.stet). That it draws just three times a day is only tested.
-- **Only once.** A new fill is accepted just when its herd has that much left to order, and adds
-  exactly its liters to that herd's order. A new booking is accepted just when the line has room and
-  its name has no thirsty herd, and joins the end of the line with exactly its liters on order. A
-  refused order, or one whose name and number have been seen before, changes nothing at the well. A
-  copy counts as accepted before just when that very order was. No number is ever forgotten, and no
-  order gets past this check (src/state.stet, src/main.stet). These proofs start at the parsed order
-  and end at its outcome.
+  it takes no more until the level is back at 90 cm (src/waterworks.stet, src/station.stet).
+- **The reserve.** In a minute when the herds are sent water, the whole reserve is left in the tank.
+  Only the household's draws can eat into it (src/station.stet). That it draws just three times a day
+  is only tested.
+- **Only once.** An order whose name and number have been seen before changes nothing at the well,
+  and nor does a refused one. A copy counts as `SEEN` if that same order was accepted, and not
+  otherwise. No number is ever forgotten, and no order gets past this check (src/state.stet,
+  src/main.stet).
+- **Exactly what you order.** A new fill is accepted unless it's more than its herd has left to
+  order, or the herd isn't in line. It adds exactly its liters to that herd's order. A new booking is
+  accepted unless the line is full, or that name's herd is in line and not yet watered. It joins the
+  end of the line with exactly its liters on order (src/state.stet).
 - **No fill or booking is lost.** However much time passes, what the herds are owed falls only by
   what they drink from the trough. No order takes it away, except a `LEAVE` in the herd's own name. A
   herd never drinks more than was ordered for it (src/station.stet, src/state.stet, src/herds.stet).
-- **In turn.** Each time the trough runs, at most one herd drinks. Of those that are there and are
-  owed water, it's the first small one, or the first in line if no small one can drink. A herd can
-  drink unless nothing is left but the reserve and what's held from it. A herd that needs over 100 L
-  never drinks while one ahead of it is waiting (src/herds.stet). That a whole fill arrives in the
-  end is only tested.
-- **Giving way.** Running the trough changes no herd's place in line or its order. A herd that could
-  drink waits only in a minute when another really does, and no water is lost but what that one
-  drinks (src/herds.stet).
-- **A booking holds.** In any minute when a herd behind a holding booking drinks, however small, the
-  reserve and all that's held for that booking are left in the tank and trough. No order in another
-  name changes a booking (src/herds.stet, src/station.stet, src/state.stet). That the tank doesn't
-  send held water to the trough is only tested.
-- **It holds nothing from those ahead.** What a herd drinks in its turn is cut only by the holds of
-  bookings that are ahead of it in line. The household gets its whole draw if the tank has it
-  (src/herds.stet, src/station.stet).
-- **All the water is accounted for,** over any length of time (src/station.stet).
-- **Estimates use only what's been measured.** The recovery is learned from the gauge and the pump's
-  meter alone. Every minute of a forecast runs at that rate, or at none if it isn't known yet
+- **In turn.** One herd drinks at a time. Of those at the well with water on order, it's the first
+  small one, or the first in line if no small one can drink. A herd can drink unless nothing is left
+  but the reserve and what's held from it. A herd that needs over 100 L never drinks while one ahead
+  of it is at the well with water on order (src/herds.stet).
+- **Giving way.** A herd that gives way keeps its place in line and all of its order. If it could
+  drink, it waits only in a minute when another herd drinks something, however little
+  (src/herds.stet).
+- **A booking holds.** While your booking holds, a herd behind it, even a small one, drinks only if
+  that leaves the reserve and all that's held for you in the tank and trough together. No order in
+  another name changes your booking (src/herds.stet, src/station.stet, src/state.stet).
+- **It holds nothing from those ahead.** Your booking holds no water from a herd that's ahead of it
+  in line. The household gets its whole draw if the tank has it (src/herds.stet, src/station.stet).
+- **No water appears or vanishes** between the well and the animals (src/station.stet).
+- **Estimates use the measured recovery.** It's learned from the gauge and the pump's meter alone.
+  Every forecast has the well refill at that rate, or not at all if it isn't known yet
   (src/learning.stet, src/station.stet, src/forecast.stet).
-- **Estimates don't count on the weather.** `WATER` takes a day that hasn't dawned to be overcast. A
-  finishing time is no sooner than the forecasts for clear, cloudy and overcast days to come
-  (src/forecast.stet). That each of those forecasts finds the right time is only tested.
-- **`WATER` offers nobody else's water.** Its liters leave the reserve and enough for every herd in
-  line, at the levels that are forecast if none of them orders any more before then
-  (src/forecast.stet). That it offers all the rest, and that the real levels will match, are only
-  tested.
+- **Estimates don't know tomorrow's weather.** `WATER` takes a day that hasn't dawned to be overcast.
+  A finishing time is no sooner than the forecasts in which the days to come are all clear, all cloudy
+  and all overcast (src/forecast.stet). A mix of such days can be worse than any of the three.
+- **`WATER` leaves what the other herds need.** Its liters leave the reserve and enough for every herd
+  in line, at the levels that are forecast if none of them orders any more before then
+  (src/forecast.stet). That it offers all the rest is only tested.
 
-The proofs take it that the store's library works as it says, and that working out the learned rate
+**Nothing is proved about how long you'll wait,** or that an estimate comes true. That a whole fill
+arrives in the end is only tested. Giving way for one minute can cost you a night, if a herd that's
+ahead of you in line arrives before you've finished.
+
+The proofs leave out reading a message, wording its reply and surviving a power cut, which are only
+tested. They take it that the store's library works as it says, and that working out the learned rate
 doesn't panic. Only src/waterworks.stet is proved never to panic.
 
 ## What's checked as it runs
@@ -136,6 +137,7 @@ checked as it's read, for possible levels and orders.
   place through its own fills and as time passes, and when an idle herd is forgotten.
 - That `ASK` gives the same times as `BOOK` and `WATER` would, and what `STATUS` shows as held.
 - That finishing times allow for small herds going first, including when another herd orders late.
+  With a booking in line they sometimes don't, as REVIEWS.md shows.
 - That data from earlier builds still opens (test/before-bookings/, test/before-small-herds/).
 - How well the recovery is learned, and that it doesn't drift over months.
 - How good the estimates are: the six-day horizon, and that where nobody books, an offer or a
