@@ -693,3 +693,34 @@ test "a small herd in data from an earlier build goes first too" {
       == "OK bat booked, need 1500L, ordered 1500L, drunk 300L, done about Fri 11:29"
   })
 }
+
+const older_than_herd = "NO bat #2 that number is older than your herd; use a higher number next"
+
+test "a delayed LEAVE doesn't cancel the next visit, even after a power cut" {
+  with_server(at: after_dusk, () => {
+    send_orders(["BOOK bat #1 100 sheep"])
+    wait(30m)
+    send_orders(["BOOK bat #3 200 sheep in 20h"])
+    if each(false, true) {
+      power_loss()
+      start([])
+    }
+
+    expect send("LEAVE bat #2") == older_than_herd
+    expect send("WHEN bat")
+      == "OK bat booked, need 1000L, ordered 1000L, drunk 0L, done about Tue 18:04"
+    expect send("LEAVE bat #4") == "OK bat #4 not in line"
+    expect send("LEAVE bat #2") == older_than_herd
+  })
+}
+
+test "a delayed FILL doesn't land on the next visit, whose own fills may come in any order" {
+  with_server(at: after_dusk, () => {
+    send_orders(["HERD bat #1 100 sheep", "LEAVE bat #3", "HERD bat #4 200 sheep in 2h"])
+    expect send("FILL bat #2 {each(500, 20_000)}L") == older_than_herd
+    expect send("LEAVE bat #2") == "NO bat #2 was another message; use a new number next"
+    send_orders(["FILL bat #6 600L", "FILL bat #5 400L"])
+    expect send("LEAVE bat #3")
+      == "SEEN bat #3 need 1000L, ordered 1000L, drunk 0L, done about Mon 23:34"
+  })
+}
