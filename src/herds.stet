@@ -32,7 +32,8 @@ pub type Herd {
   pub readonly ordered: Int = 0,
   pub readonly drunk: Int = 0,
   pub readonly is_booked: Bool = false,
-  idle_since: Minute,  // when it arrived, or last drank
+  pub readonly number: Int = 0,  // of its HERD or BOOK, or 0 in data from before that was kept
+  idle_since: Minute,            // when it arrived, or last drank
 }
   // **No more than ordered.** A herd drinks only what was ordered for it.
   claim 0 <= @drunk <= @ordered <= @need <= max_liters * liter
@@ -120,6 +121,7 @@ pub spec fn drunk_from_trough() -> Int { Waterworks.drink.calls.sum(call => call
 // The same visit with the same orders, of which it may have drunk more.
 pub spec fn Herd.continues(self, before: Herd) -> Bool {
   @name == before.name
+    and @number == before.number
     and @arrives == before.arrives
     and @need == before.need
     and @is_booked == before.is_booked
@@ -158,17 +160,19 @@ fn Line.join(edit self, take newcomer: Herd) fails Refusal {
   @herds.push(newcomer)
 }
 
-pub fn Line.announce(edit self, name: Name, need: Liters, arrives: Minute) fails Refusal {
+pub fn Line.announce(edit self, name: Name, need: Liters, arrives: Minute, number: Int = 0)
+    fails Refusal {
   claim every herd in old @herds { herd.is_watered() or @herds.has(herd) }
   claim @total_owed() <= old @total_owed()
 
-  @join(Herd { name, arrives, need: need * liter, idle_since: arrives })
+  @join(Herd { name, arrives, need: need * liter, number, idle_since: arrives })
 }
 
 // Announces a herd and orders all its water, in one step.
-pub fn Line.book(edit self, name: Name, liters: Liters, arrives: Minute) fails Refusal {
+pub fn Line.book(edit self, name: Name, liters: Liters, arrives: Minute, number: Int = 0)
+    fails Refusal {
   need = liters * liter
-  @join(Herd { name, arrives, need, ordered: need, is_booked: true, idle_since: arrives })
+  @join(Herd { name, arrives, need, ordered: need, is_booked: true, number, idle_since: arrives })
 }
 
 pub fn Line.order_fill(edit self, name: Name, liters: Liters) fails Refusal {

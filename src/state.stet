@@ -95,6 +95,22 @@ pub fn State.submit(edit self, order: Order) -> Outcome {
       and herd.drunk == 0
   }
 
+  // **One visit at a time.** A herd has the number of the order that put it in line, and no fill or
+  // leaving with a lower one changes anything.
+  claim if @station.line.herd(order.name) is some(herd) {
+    if result is :accepted and order.action is :announce(_, _) | :book(_, _) {
+      herd.number == order.number
+    } else {
+      (old @station.line).herd(order.name)?.number == herd.number
+    }
+  }
+
+  claim if order.action is :fill(_) | :leave {
+    every herd in old @station.line.herds {
+      if herd.name == order.name and order.number < herd.number { @station == old @station }
+    }
+  }
+
   // No order moves another herd in the line, or touches its booking.
   claim @station.line.without(order.name) == (old @station.line).without(order.name)
 
@@ -129,8 +145,8 @@ pub fn State.submit(edit self, order: Order) -> Outcome {
 fn carry_out(edit line: Line, order: Order, now: Minute) -> Refusal? {
   {
     match order.action {
-      :announce(need, journey) => line.announce(order.name, need, now + journey)
-      :book(need, journey) => line.book(order.name, need, now + journey)
+      :announce(need, journey) => line.announce(order.name, need, now + journey, order.number)
+      :book(need, journey) => line.book(order.name, need, now + journey, order.number)
       :fill(liters) => line.order_fill(order.name, liters)
       :leave => line.leave(order.name)
     }

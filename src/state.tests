@@ -1,3 +1,4 @@
+import random
 import ./calendar { day, hour }
 import ./herds { Liters }
 import ./protocol { Journey }
@@ -62,4 +63,42 @@ test "installing again doesn't wipe the station" {
   _ = state.submit(Order { name: "bat", number: 1, action: :announce(500, 0) })
   state.install(2 * day)
   expect state.station.now == day and state.station.line.herd("bat") is not none
+}
+
+test "however orders are delayed, just the fills and leavings of a herd's own visit change it" (
+  seed: Int,
+) {
+  var state = State {}, announcements = Map<Name, Int>(), dice = random.new(seed)
+  delays = List.filled_by(200, _ => dice.below(12))
+  for number in List.filled_by(200, i => i).sorted_by(i => i + delays[i]) {
+    name = Name("herd-{dice.below(2)}")
+    liters = Liters(30 * (1 + dice.below(4)))
+    journey = Journey(dice.below(3))
+    actions: List<Action> = [
+      :announce(liters, journey),
+      :book(liters, journey),
+      :fill(liters),
+      :leave,
+    ]
+    action = actions[dice.below(4)]
+
+    before = copy state.station
+    outcome = state.submit(Order { name, number, action })
+    herd = before.line.herd(name)
+    if action is :announce(_, _) | :book(_, _) {
+      expect (outcome is :accepted) == (herd.map(last => last.drunk == last.need) else true)
+      if outcome is :accepted { announcements[name] = number }
+    } else if herd is some(mine) and announcements.get(name) is some(announcement) {
+      if number < announcement {
+        expect outcome is :refused(_) and state.station == before
+      } else {
+        fits = mine.ordered + liters * 1000 <= mine.need
+        expect (outcome is :accepted) == (action is :leave or fits)
+      }
+    } else {
+      expect outcome is :refused(:no_herd)
+    }
+
+    state.run_until(state.station.now + dice.below(5), 200)
+  }
 }
