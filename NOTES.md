@@ -23,6 +23,8 @@
 9. If my herd gives way, it keeps its place in line and all of its order. It loses only the water that
    the small herd drinks and the minutes in which it drinks.
 10. A herd that needs more than 100 L never takes my turn from behind me.
+11. A `FILL` or `LEAVE` that's numbered below my announcement never changes my herd, even after a
+    power cut.
 
 ## Other rules
 - A herd is small if its whole need, as announced, is at most 100 L, whatever it has ordered or drunk.
@@ -43,6 +45,9 @@
 - A name has one herd at a time. To change it, leave and announce it again, at the end of the line.
 - A herd with nothing on order is forgotten a day after it arrived or last drank.
 - Water that a herd leaves in the trough goes toward the next herd's order.
+- A new `FILL` or `LEAVE` is refused if its number is below that of the `HERD` or `BOOK` which put the
+  herd in line, watered or not. That comes before the check of what the herd still needs. `HERD` and
+  `BOOK` take any unused number, and so does a herd that was saved before its number was kept.
 - A refused order uses up its number, and a copy of it gets the same refusal. A message that couldn't
   be read doesn't. Numbers are remembered for good, and if they fill the memory, new orders get `RETRY`.
 - Estimates are cautious. They assume that every herd orders all it needs, and that a well which

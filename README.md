@@ -45,6 +45,10 @@ Give each new order a number `#n` that you have never used under that name. If y
 `RETRY`, send the very same message again. `OK` means that it's accepted, `SEEN` that it was accepted
 before and nothing more was done, and `NO` that it's refused.
 
+**Count upward,** since the numbers are all that the well can go by to tell one visit from the next. A
+`FILL` or `LEAVE` with a lower number than your `HERD` or `BOOK` is taken for a delayed message from an
+earlier visit, and is refused.
+
 ## A few animals go first
 If your whole herd needs at most 100 L, as two horses or twenty sheep do, it's small. While it's at
 the well with water on order, it drinks before any larger herd, even one that's booked or has begun.

@@ -22,7 +22,7 @@ const household_margin = 120 * liter
 pub type Name = Text where 1 <= it.size <= 32
 pub type Liters = Int where 1 <= it <= max_liters
 
-pub type Refusal = already_announced | line_full | no_herd | more_than_needed
+pub type Refusal = already_announced | line_full | no_herd | more_than_needed | older_than_herd
 
 // Amounts are in milliliters.
 pub type Herd {

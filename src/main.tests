@@ -251,9 +251,10 @@ test "replies to the longest names and numbers fit in a text message" {
   with_server(() => {
     name = "a".repeat(32)
     messages = [
-      "HERD {name} #{Int.max_value()} 4000 sheep",
+      "HERD {name} #{Int.max_value() - 2} 4000 sheep",
       "FILL {name} #{Int.max_value() - 1} 20000",
-      "FILL {name} #{Int.max_value() - 2} 20000",
+      "FILL {name} #{Int.max_value()} 20000",
+      "LEAVE {name} #{Int.max_value() - 3}",
       "BOOK {"b".repeat(32)} #{Int.max_value()} 4000 sheep",
       "WHEN {name}",
       "WATER in 48h",
@@ -722,5 +723,51 @@ test "a delayed FILL doesn't land on the next visit, whose own fills may come in
     send_orders(["FILL bat #6 600L", "FILL bat #5 400L"])
     expect send("LEAVE bat #3")
       == "SEEN bat #3 need 1000L, ordered 1000L, drunk 0L, done about Mon 23:34"
+  })
+}
+
+test "a watered herd refuses a lower number too, but its next visit may begin with any" {
+  with_server(at: after_dusk, () => {
+    send_orders(["BOOK bat #9 1 cow"])
+    wait(1m)
+    expect send(each("LEAVE bat #2", "FILL bat #2 1L")) == older_than_herd
+    expect send("WHEN bat").ends_with("all watered")
+    send_orders(["{each("HERD", "BOOK")} bat #3 1 cow", "LEAVE bat #4"])
+    expect send("LEAVE bat #1") == "NO bat #1 announce your herd first; use a new number next"
+  })
+}
+
+test "whatever fails, a confirmed booking outlives the older orders that arrive with it" {
+  with_server(at: after_dusk, () => {
+    send_orders(["BOOK bat #1 1 cow"])
+    wait(1m)
+    orders = ["BOOK bat #4 200 sheep in 20h", "LEAVE bat #3", "FILL bat #2 30L"]
+    replies = simulate(() => tasks.map_index(3, i => send(orders[i], "phone-{i}")))
+    power_loss()
+    start([])
+    _ = send("LEAVE bat #3")
+    if replies[0].starts_with("OK") {
+      expect send("WHEN bat").starts_with("OK bat booked, need 1000L, ordered 1000L")
+    }
+  })
+}
+
+// The last build that kept no herd's number wrote this folder, at 13:55 on Friday 8 January 2027.
+const before_herd_numbers = embed "../test/before-herd-numbers/"
+
+test "a herd in data from before its number was kept takes any unused number" {
+  scenarios.run(main, autostart: false, settings: ["--listen", "127.0.0.1:8090"], () => {
+    for (name, contents) in before_herd_numbers { scenarios.write_file("data/{name}", contents) }
+    move_clock(Moment.from_seconds(1_799_387_745) - Clock.now())
+    start([])
+    expect send("HERD bat #10 100 sheep in 1h").starts_with("SEEN bat #10 need 500L")
+    expect send("BOOK tuya #10 100 sheep in 2h").starts_with("SEEN tuya #10 booked, need 500L")
+    expect send("FILL bat #11 900L")
+      == "NO bat #11 that's more than your herd still needs; use a new number next"
+    expect send("FILL bat #0 500L").starts_with("OK bat #0 need 500L, ordered 500L")
+    expect send("LEAVE tuya #0") == "OK tuya #0 not in line"
+
+    send_orders(["LEAVE bat #1", "HERD bat #12 1 cow"])
+    expect send("LEAVE bat #2") == older_than_herd
   })
 }

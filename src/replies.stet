@@ -25,6 +25,7 @@ table explain(refusal: Refusal) -> Str {
   :line_full         => "too many herds are in line"
   :no_herd           => "announce your herd first"
   :more_than_needed  => "that's more than your herd still needs"
+  :older_than_herd   => "that number is older than your herd"
 }
 
 fn no_estimate(station: Station) -> Text {
@@ -56,7 +57,10 @@ pub fn order(station: Station, order: Order, outcome: Outcome) -> Text {
   match outcome {
     :accepted => "OK {subject} {progress(station, order.name)}"
     :already_accepted => "SEEN {subject} {progress(station, order.name)}"
-    :refused(reason) => "NO {subject} {explain(reason)}; use a new number next"
+    :refused(reason) => {
+      next = if reason is :older_than_herd { "higher" } else { "new" }
+      "NO {subject} {explain(reason)}; use a {next} number next"
+    }
     :number_used => "NO {subject} was another message; use a new number next"
   }
 }

@@ -68,15 +68,23 @@ pub fn State.submit(edit self, order: Order) -> Outcome {
 
   claim result is :accepted or @station == old @station
 
-  // A new fill is accepted just when its herd has that much left to order, and goes to that herd.
+  // A new fill is accepted just when it's no older than its herd, which has that much left to
+  // order. It goes to that herd.
   claim if not was_seen and order.action is :fill(liters) {
     if (old @station.line).herd(order.name) is some(herd)
+        and order.number >= herd.number
         and herd.ordered + liters * 1000 <= herd.need {
       result is :accepted
         and @station.line.herd(order.name)?.ordered == herd.ordered + liters * 1000
     } else {
       result is :refused(_)
     }
+  }
+
+  // A new leaving is accepted just when it's no older than its herd.
+  claim if not was_seen and order.action is :leave {
+    (result is :accepted)
+      == ((old @station.line).herd(order.name) is some(herd) and order.number >= herd.number)
   }
 
   // A new booking is accepted just when there's room for its herd, and its name is free.
@@ -142,7 +150,18 @@ pub fn State.submit(edit self, order: Order) -> Outcome {
   if refusal is some(reason) { :refused(reason) } else { :accepted }
 }
 
+// Herders count upward, so an order that's numbered below their announcement was sent before it.
+fn is_for_earlier_visit(order: Order, line: Line) -> Bool {
+  order.action is :fill(_) | :leave
+    and line.herd(order.name) is some(herd)
+    and order.number < herd.number
+}
+
 fn carry_out(edit line: Line, order: Order, now: Minute) -> Refusal? {
+  claim line.without(order.name) == (old line).without(order.name)
+
+  if is_for_earlier_visit(order, line) { return :older_than_herd }
+
   {
     match order.action {
       :announce(need, journey) => line.announce(order.name, need, now + journey, order.number)

@@ -1,0 +1,2 @@
+
+3204667989 2513 8 2 1998
