@@ -771,3 +771,39 @@ test "a herd in data from before its number was kept takes any unused number" {
     expect send("LEAVE bat #2") == older_than_herd
   })
 }
+
+test "a herd that's offered water beside a booking gets all of it that night" {
+  with_server(at: after_dusk, () => {
+    send_orders(["BOOK bat #1 300 sheep in 20h"])
+    expect send("WATER")
+      == "OK Mon 21:00 340L to spare: 68 sheep or 85 goats or 11 cattle or 9 horses or 5 camels"
+    expect send("ASK 92 sheep")
+      == "OK need 460L, done about Tue 08:41 if booked now, enough to spare at Tue 08:52"
+    send_orders(["BOOK tuya #1 68 sheep"])
+    wait(11m)
+    expect send("WHEN tuya").contains("drunk 330L")
+    wait(1m)
+    expect send("WHEN tuya").ends_with("all watered")
+  })
+}
+
+test "an offer sets aside 120 L for a booking until its herd is watered" {
+  with_server(at: after_dusk, () => {
+    send_orders(["BOOK bat #1 100 sheep in 1h"])
+    expect send("WATER in 76m").contains(" 1340L to spare")
+    expect send("WATER in 77m").contains(" 1460L to spare")
+  })
+}
+
+test "an offer sets aside 120 L once if any herd is booked, even before its hold begins" {
+  with_server(at: after_dusk, () => {
+    (orders, liters) = each(
+      ("BOOK bat #1 100 sheep in 30h", 1340),
+      ("HERD bat #1 100 sheep", 1460),
+      ("BOOK bat #1 50 sheep,BOOK tuya #1 50 sheep", 1340),
+      ("BOOK bat #1 380 sheep", 0),
+    )
+    send_orders(orders.split(',').list())
+    expect send("WATER").contains(" {liters}L to spare")
+  })
+}
