@@ -267,6 +267,15 @@ fn spare_liters(station: Station) -> Int {
       >= reserve + station.line.herds.sum(herd => herd.need - herd.drunk)
   }
 
+  // **Nothing that's held.** It leaves what the bookings hold from a newcomer, even if their holds
+  // have yet to begin, and though the household draws meanwhile.
+  claim every at: Minute {
+    if result > 0 {
+      station.works.tank + station.works.trough - household_draw - result * liter
+        >= reserve + station.line.held_ahead_of(station.line.herds.size, at)
+    }
+  }
+
   // Even a full tank is drunk within three hours, in which the household draws at most once.
   kept = reserve + household_draw + station.line.thirst()
   max(station.works.tank + station.works.trough - kept, 0) / liter

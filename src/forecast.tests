@@ -1,3 +1,4 @@
+import random
 import ./calendar { hour }
 import ./herds { Liters }
 import ./protocol { Journey }
@@ -369,12 +370,7 @@ data Visitor { visit: Visit, need: Need, journey: Journey }
 
 type Visitors = List<Visitor> where it.size <= 4
 
-test "asking agrees with booking, and with asking for an offer at every minute" (
-  time: MinuteOfDay,
-  visitors: Visitors,
-  need: Need,
-  journey: Journey,
-) {
+fn station_with(visitors: Visitors, time: MinuteOfDay) -> Station {
   var station = station_at(day + time, 200)
   for i, visitor in visitors {
     name = Name("herd-{i}")
@@ -386,6 +382,16 @@ test "asking agrees with booking, and with asking for an offer at every minute" 
     }
   }
 
+  station
+}
+
+test "asking agrees with booking, and with asking for an offer at every minute" (
+  time: MinuteOfDay,
+  visitors: Visitors,
+  need: Need,
+  journey: Journey,
+) {
+  var station = station_with(visitors, time)
   arrival = station.now + journey
   end = station.now + 2 * day
   var first = arrival
@@ -395,4 +401,36 @@ test "asking agrees with booking, and with asking for an offer at every minute" 
   asked = finish_if_booked(station, need, arrival)
   station.line.book("bat", need, arrival)
   expect asked == finish(station, "bat")
+}
+
+// Up to four herds, which are mostly near enough and small enough to meet at the trough.
+fn draw_visitors(edit dice: random.Rng) -> Visitors {
+  List.filled_by(1 + dice.below(4), _ => Visitor {
+    visit: Visit.all[dice.below(3)],
+    need: 1 + dice.below([100, 1000, 4000][dice.below(3)]),
+    journey: dice.below([1, hour, 2 * day][dice.below(3)]),
+  })
+}
+
+test "if the forecast comes true, a herd that takes the offer waits only while others drink" (
+  seed: Int,
+) {
+  var dice = random.new(seed)
+  station = station_with(draw_visitors(edit dice), dice.below(day))
+  arrival = station.now + dice.below(2) * dice.below(2 * day)
+  offer = Liters.of(spare_liters_at(station, arrival)) else return
+
+  var ahead = Forecast(station, always(:overcast))
+  ahead.run_until(arrival)
+  ahead.station.line.book("bat", offer, arrival)
+  if each(false, true) { ahead.station.line.order_everything() }
+  var lacking = offer * liter
+  while lacking > 0 {
+    thirst = ahead.station.line.thirst()
+    ahead.step()
+    herd = ahead.station.line.herds[station.line.herds.size]
+    gulp = lacking - (herd.need - herd.drunk)
+    expect gulp == min(lacking, 30_000) or (gulp == 0 and ahead.station.line.thirst() < thirst)
+    lacking -= gulp
+  }
 }

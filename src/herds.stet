@@ -80,7 +80,7 @@ pub spec fn Line.held_for(self, booking: Size) -> Int {
   min(@herds[..booking + 1].sum(herd => herd.ordered - herd.drunk), 4_000_000) + 120_000
 }
 
-spec fn Line.held_ahead_of(self, place: Size, now: Minute) -> Int {
+pub spec fn Line.held_ahead_of(self, place: Size, now: Minute) -> Int {
   booking = @herds[..place].find_last_where(herd => herd.holds_at(now)) else return 0
   @held_for(booking)
 }
