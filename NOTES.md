@@ -25,6 +25,7 @@
 10. A herd that needs more than 100 L never takes my turn from behind me.
 11. A `FILL` or `LEAVE` that's numbered below my announcement never changes my herd, even after a
     power cut.
+12. `WATER` never offers water that it forecasts will be held from my herd.
 
 ## Other rules
 - A herd is small if its whole need, as announced, is at most 100 L, whatever it has ordered or drunk.
@@ -53,8 +54,10 @@
 - Estimates are cautious. They assume that every herd orders all it needs, and that a well which
   hasn't been measured doesn't refill. They look six days ahead.
 - Every forecast allows for the small herds in line going first, and for holds, including those that
-  start or end on the way. `WATER` sets aside what every herd in line still needs, booked or not, but
-  not a hold's extra 120 L.
+  start or end on the way.
+- `WATER` sets aside what every herd in line still needs, booked or not. If any booked herd is forecast
+  to be not yet watered at the time asked about, it sets aside 120 L more. That's once for the whole
+  line, whether or not the hold has begun. An offer is never below 0 L.
 - `ASK` changes nothing. It gives the time that `BOOK` would give under a new name, and the first
   minute, from the herd's arrival to 48 hours from now, for which `WATER` would offer its need.
 - For the days that haven't dawned, `WATER` assumes an overcast sky. A finishing time is the latest

@@ -69,8 +69,8 @@ counts up to 4,000 L, so that the pump has room to work, and 120 L more are held
 
 **A herd ahead of you in line can still drink before your booking,** even if it orders after you
 booked, and a small herd behind you can take your turn for water that isn't held. So the time that
-you're told is an estimate and no guarantee. `WATER` sets aside only 40 L for the household, so while
-a booking holds, the last 80 L of an offer may have to wait.
+you're told is an estimate and no guarantee. `WATER` doesn't offer what's held. Until every booked herd
+is watered, it sets those 120 L aside too, even before a hold begins.
 
 ## The well
 The water rests 300 cm deep, at 10 L a centimeter, and the intake is at 50 cm. The pump stops at

@@ -1,7 +1,7 @@
 // Estimates, made by running a copy of the station ahead on what the controller knows. Nothing here
 // is given the well's true recovery.
 import ./calendar { Minute, day, hour }
-import ./herds { Line, Liters, Name, Refusal, drinking_flow }
+import ./herds { Line, Liters, Name, Refusal, drinking_flow, household_margin }
 import ./station { Station, household_draw }
 import ./sun { Sky }
 import ./waterworks { Recovery, liter, reserve, tank_capacity, trough_capacity }
@@ -276,7 +276,10 @@ fn spare_liters(station: Station) -> Int {
     }
   }
 
+  // A booking that doesn't hold yet counts too, since its hold may begin while the newcomer drinks.
+  margin = if station.line.herds.any(herd => herd.has_booking()) { household_margin } else { 0 }
+
   // Even a full tank is drunk within three hours, in which the household draws at most once.
-  kept = reserve + household_draw + station.line.thirst()
+  kept = reserve + household_draw + station.line.thirst() + margin
   max(station.works.tank + station.works.trough - kept, 0) / liter
 }

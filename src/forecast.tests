@@ -248,10 +248,10 @@ test "a finishing time allows for a hold that ends on the way, and frees its las
   expect finish(station, "tuya") == hour + 50 + 4
 }
 
-test "an offer sets aside a booked herd's need, and no more" {
+test "an offer sets aside a booked herd's need and its hold's 120 L, and no more" {
   var station = Station(0)
   station.line.book("bat", 900, each(hour, 2 * day))
-  expect spare_liters_at(station, 0) == 1060
+  expect spare_liters_at(station, 0) == 940
 }
 
 test "a finishing time doesn't count on a hold for water that another herd hasn't ordered" {

@@ -17,7 +17,7 @@ const max_small_need = 100 * liter
 const max_held_orders = 4000 * liter
 
 // A hold also covers a day of the household's draws.
-const household_margin = 120 * liter
+pub const household_margin = 120 * liter
 
 pub type Name = Text where 1 <= it.size <= 32
 pub type Liters = Int where 1 <= it <= max_liters
