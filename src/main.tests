@@ -807,3 +807,31 @@ test "an offer sets aside 120 L once if any herd is booked, even before its hold
     expect send("WATER").contains(" {liters}L to spare")
   })
 }
+
+test "a finishing time allows for a small herd going first if a herd ahead never orders" {
+  with_server(at: after_dusk, () => {
+    send_orders(["HERD dorj #1 400 sheep in 30h", "BOOK bat #1 200 sheep", "BOOK tuya #1 1 camel"])
+    expect send("WHEN bat")
+      == "OK bat booked, need 1000L, ordered 1000L, drunk 0L, done about Mon 21:36"
+    expect send("WHEN tuya").ends_with("done about Mon 21:36")
+    wait(35m)
+    expect not send("WHEN bat").ends_with("all watered")
+    wait(1m)
+    expect send("WHEN bat").ends_with("all watered")
+  })
+}
+
+test "a finishing time allows for a small herd going first if a herd ahead orders as it arrives" {
+  with_server(at: after_dusk, () => {
+    send_orders(["HERD dorj #1 400 sheep in 35m", "BOOK bat #1 200 sheep", "BOOK tuya #1 20 sheep"])
+    expect send("WHEN bat").ends_with("done about Tue 12:07")
+    wait(35m)
+    send_orders(["FILL dorj #2 2000L"])
+
+    // Tuesday is clear, so he's watered at 08:52.
+    wait(11h + 16m)
+    expect not send("WHEN bat").ends_with("all watered")
+    wait(1m)
+    expect send("WHEN bat").ends_with("all watered")
+  })
+}
