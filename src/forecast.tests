@@ -403,11 +403,11 @@ test "asking agrees with booking, and with asking for an offer at every minute" 
   expect asked == finish(station, "bat")
 }
 
-// Up to four herds, which are mostly near enough and small enough to meet at the trough.
-fn draw_visitors(edit dice: random.Rng) -> Visitors {
-  List.filled_by(1 + dice.below(4), _ => Visitor {
+// Draws herds that are mostly near enough and small enough to meet at the trough.
+fn draw_visitors(edit dice: random.Rng, count: Size) -> Visitors {
+  List.filled_by(count, _ => Visitor {
     visit: Visit.all[dice.below(3)],
-    need: 1 + dice.below([100, 1000, 4000][dice.below(3)]),
+    need: 1 + dice.below([100, 1000, 5000][dice.below(3)]),
     journey: dice.below([1, hour, 2 * day][dice.below(3)]),
   })
 }
@@ -416,7 +416,7 @@ test "if the forecast comes true, a herd that takes the offer waits only while o
   seed: Int,
 ) {
   var dice = random.new(seed)
-  station = station_with(draw_visitors(edit dice), dice.below(day))
+  station = station_with(draw_visitors(edit dice, each(1..=4)), dice.below(day))
   arrival = station.now + dice.below(2) * dice.below(2 * day)
   offer = Liters.of(spare_liters_at(station, arrival)) else return
 
@@ -433,4 +433,62 @@ test "if the forecast comes true, a herd that takes the offer waits only while o
     expect gulp == min(lacking, 30_000) or (gulp == 0 and ahead.station.line.thirst() < thirst)
     lacking -= gulp
   }
+}
+
+// A slow model of when the herd in that place is watered, if it orders its rest as it arrives, and
+// the others do the same or order nothing more. It looks six days ahead.
+fn model_finish(station: Station, place: Size, others_order: Bool, outlook: Outlook) -> Minute? {
+  var trial = copy station
+  today = sun.visible_sky(station.now)
+  recovery = station.learner.recovery() else 0
+  while not trial.line.herds[place].is_watered() {
+    if trial.now == station.now + 6 * day { return none }
+    for i, herd in station.line.herds {
+      if trial.now == max(herd.arrives, station.now) and (others_order or i == place) {
+        trial.line.order_everything_for([i])
+      }
+    }
+
+    to_come: Sky = if trial.now < outlook.until { outlook.sky } else { :overcast }
+    sky = if trial.now / day == station.now / day { today else to_come } else { to_come }
+    _ = trial.step(sky, recovery)
+  }
+
+  trial.now
+}
+
+fn expect_done_when_told(station: Station) {
+  for place, herd in station.line.herds {
+    told = finish(station, herd.name) else panic("it's within the horizon")
+    outlooks = Sky.all.map(always) + [Outlook { sky: :clear, until: herd.arrives }]
+    for outlook in outlooks {
+      for others_order in [false, true] {
+        expect model_finish(station, place, others_order, outlook) is some(at) and at <= told
+      }
+    }
+  }
+}
+
+test "a herd is done by its finishing time, whether the others order as they arrive or never" (
+  seed: Int,
+) {
+  var dice = random.new(seed)
+
+  // It's rare for the time of an order to change whose turn it is, so this takes many lines.
+  for _ in 0..50 {
+    var station = station_with(draw_visitors(edit dice, 4), dice.below(day))
+    station.run_until(station.now + dice.below(2) * dice.below(hour), 200)
+    expect_done_when_told(station)
+  }
+}
+
+test "two flocks and a rider at dusk are done by their finishing times, in any order in line" {
+  var waiting: List<(Need, Journey)> = [(4000, each(0, 35)), (1000, 0), (100, each(0, 10))]
+  var visitors = List<Visitor>()
+  while not waiting.is_empty() {
+    (need, journey) = waiting.remove(each(0..waiting.size))
+    visitors.push(Visitor { visit: each(Visit.all), need, journey })
+  }
+
+  expect_done_when_told(station_with(visitors, 21 * hour))
 }
