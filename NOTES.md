@@ -51,7 +51,7 @@
   `BOOK` take any unused number, and so does a herd that was saved before its number was kept.
 - A refused order uses up its number, and a copy of it gets the same refusal. A message that couldn't
   be read doesn't. Numbers are remembered for good, and if they fill the memory, new orders get `RETRY`.
-- Estimates are cautious. They assume that every herd orders all it needs, and that a well which
+- Estimates are cautious. They allow for every herd ordering all it needs, and assume that a well which
   hasn't been measured doesn't refill. They look six days ahead.
 - Every forecast allows for the small herds in line going first, and for holds, including those that
   start or end on the way.
@@ -64,10 +64,11 @@
   of four outlooks: all clear, all cloudy, all overcast, and clear until my herd arrives and then
   overcast.
 - Estimates allow for herds that order late. `WATER` doesn't count on the pump replacing water that
-  hasn't been ordered yet. A finishing time is the later of two: if the other herds order now, and if
-  they order at the last moment that still lets them drink before mine. It takes my own herd to have
-  ordered by the time it arrives. If there's a booking behind my herd, it also tries the herds in
-  between ordering at the last moment and the rest ordering now, since less is held that way.
+  hasn't been ordered yet. Under each outlook, a finishing time is the latest of four: if the other
+  herds order the rest of their need now, as they arrive, at the last moment that still lets them drink
+  before mine, or never. It takes my own herd to have ordered by the time it arrives. For a herd that's
+  already there, as it arrives means now. If there's a booking behind my herd, it also tries the herds
+  in between ordering at the last moment and the rest ordering now, since less is held that way.
 - For a herd that would give way to mine, that last moment is just in time to drink before I arrive.
   For one that goes before mine, even a small herd behind me, it's when I arrive. Where a hold could
   make the other of those two times worse for me, that's tried too.

@@ -109,15 +109,47 @@ fn early_orderers(line: Line, place: Size) -> List<List<Int>> {
   if by_hold == by_turn { [by_turn] } else { [by_turn, by_hold] }
 }
 
-// Returns when the herd in that place is watered, if every herd now orders all that it needs.
-fn Forecast.finish(take self, place: Size, horizon: Minute) -> Minute? {
-  @station.line.order_everything()
-  while @station.now <= horizon {
-    if @station.line.herds[place].is_watered() { return @station.now }
+// Returns the lists of herds to try ordering as they arrive: just the one in that place, and all of
+// them. A list is left out if it would only repeat another forecast.
+fn arrival_orderers(line: Line, place: Size, now: Minute) -> List<List<Int>> {
+  places = List.filled_by(line.herds.size, i => i)
+  yet_to_order = places.filter(i => line.herds[i].ordered < line.herds[i].need)
+  var lists = List<List<Int>>()
+  if yet_to_order.any(i => i != place) { lists.push([place]) }
+  if yet_to_order.any(i => line.herds[i].arrives > now) { lists.push(yet_to_order) }
+  lists
+}
+
+// Returns when the herd in that place is watered, or stops at `end` and returns none.
+fn Forecast.run_until_watered(edit self, place: Size, end: Minute) -> Minute? {
+  while not @station.line.herds[place].is_watered() {
+    if @station.now >= end { return none }
     @step()
   }
 
-  none
+  @station.now
+}
+
+// Returns when the herd in that place is watered, if every herd now orders all that it needs.
+fn Forecast.finish(take self, place: Size, horizon: Minute) -> Minute? {
+  @station.line.order_everything()
+  @run_until_watered(place, horizon)
+}
+
+// The same, if each of the `orderers` orders its rest as it arrives, and no other herd orders more.
+fn Forecast.finish_ordering_on_arrival(
+  take self,
+  orderers: [Int],
+  place: Size,
+  horizon: Minute,
+) -> Minute? {
+  arrivals = orderers.map(i => (@station.line.herds[i].arrives, i))
+  for (arrival, orderer) in arrivals.sorted() {
+    if @run_until_watered(place, min(arrival, horizon)) is some(at) { return at }
+    @station.line.order_everything_for([orderer])
+  }
+
+  @run_until_watered(place, horizon)
 }
 
 // **Only what's been measured.** A forecast may count on the learned recovery, and on today's sky
@@ -204,6 +236,12 @@ fn finish_under(station: Station, place: Size, outlook: Outlook) -> Minute? {
 
   // Prompt orders can be the worst, if they leave the pump waiting for the well.
   var latest = try (copy start).finish(place, horizon)
+
+  // Until a herd orders, nothing is held for it, which can let a small herd go first.
+  for orderers in arrival_orderers(station.line, place, station.now) {
+    latest = max(latest, try (copy start).finish_ordering_on_arrival(orderers, place, horizon))
+  }
+
   if arrival == station.now { return latest }
 
   for early in early_orderers(station.line, place) {
