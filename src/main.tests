@@ -835,3 +835,19 @@ test "a finishing time allows for a small herd going first if a herd ahead order
     expect send("WHEN bat").ends_with("all watered")
   })
 }
+
+test "a herd that would be forgotten before its turn is told when to order by" {
+  with_server(at: after_dusk, () => {
+    send_orders(["BOOK bat #1 2000 sheep"])
+    expect send("HERD tuya #1 100 sheep")
+      == "OK tuya #1 need 500L, ordered 0L, drunk 0L, no estimate until the well is measured, order before Tue 21:00"
+    wait(15h)
+    progress = "need 500L, ordered 0L, drunk 0L, done about Thu 13:17 if all is ordered, order before Tue 21:00"
+    expect send("WHEN tuya") == "OK tuya {progress}"
+    expect send("HERD tuya #1 100 sheep") == "SEEN tuya #1 {progress}"
+    expect send("FILL tuya #2 100L")
+      == "OK tuya #2 need 500L, ordered 100L, drunk 0L, done about Thu 13:17 if all is ordered"
+    wait(9h)
+    expect send("WHEN tuya").starts_with("OK tuya need 500L, ordered 100L")
+  })
+}
