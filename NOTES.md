@@ -44,7 +44,11 @@
   reserve in the tank and trough together. The tank sends only what leaves as much in the tank.
 - A herd from which nothing is held may empty the trough, even while the tank is below the reserve.
 - A name has one herd at a time. To change it, leave and announce it again, at the end of the line.
-- A herd with nothing on order is forgotten a day after it arrived or last drank.
+- A herd with nothing on order is forgotten a day after it arrived or last drank. If it isn't watered,
+  and its finishing time is later than that minute or it has none, every reply that shows its progress
+  ends with that minute, as in `, order before Tue 21:00`.
+- A reply fits in 160 bytes if its order's number has at most 14 digits. With a longer number, a long
+  name and that warning, it can reach 165.
 - Water that a herd leaves in the trough goes toward the next herd's order.
 - A new `FILL` or `LEAVE` is refused if its number is below that of the `HERD` or `BOOK` which put the
   herd in line, watered or not. That comes before the check of what the herd still needs. `HERD` and

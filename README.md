@@ -49,6 +49,10 @@ before and nothing more was done, and `NO` that it's refused.
 `FILL` or `LEAVE` with a lower number than your `HERD` or `BOOK` is taken for a delayed message from an
 earlier visit, and is refused.
 
+A herd with nothing on order is forgotten a day after it arrived or last drank. If its finishing time is
+later than that, or it has none, its replies end with a warning such as `order before Tue 21:00`. A
+`FILL` before that minute, however small, keeps its place until a day after that water is drunk.
+
 ## A few animals go first
 If your whole herd needs at most 100 L, as two horses or twenty sheep do, it's small. While it's at
 the well with water on order, it drinks before any larger herd, even one that's booked or has begun.

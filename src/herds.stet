@@ -52,6 +52,11 @@ pub fn Herd.has_booking(self) -> Bool { @is_booked and not @is_watered() }
 
 pub fn Herd.is_small(self) -> Bool { @need <= max_small_need }
 
+// When the herd will be forgotten unless it orders more, or none while it has water on order.
+pub fn Herd.forgotten_at(self) -> Minute? {
+  if @drunk < @ordered { none } else { @idle_since + day }
+}
+
 // The water that this herd is waiting at the trough for.
 fn Herd.due(self, now: Minute) -> Int {
   if now < @arrives { 0 } else { @ordered - @drunk }
@@ -216,7 +221,7 @@ pub fn Line.forget_idle(edit self, now: Minute) {
   claim @total_owed() == old @total_owed()
   claim every herd in @herds { (old @herds).has(herd) }
 
-  @herds.retain(herd => herd.drunk < herd.ordered or now - herd.idle_since < day)
+  @herds.retain(herd => not (herd.forgotten_at() is some(at) and at <= now))
 }
 
 // The water that a herd could get, if that much is held from it.

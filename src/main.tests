@@ -214,7 +214,8 @@ test "a herd is told when it will be done, and is done then" {
 
 test "an order that's too big for the well leaves the intake covered and the reserve whole" {
   with_server(speed: "600", recovery: "20", () => {
-    expect send("HERD bat #1 4000 sheep").ends_with("no estimate until the well is measured")
+    expect send("HERD bat #1 4000 sheep")
+      .ends_with("no estimate until the well is measured, order before Wed 05:00")
     _ = send("FILL bat #2 20000")
     wait(47s)
     expect send("WHEN bat").ends_with("may take over 6 days")
@@ -286,7 +287,8 @@ test "until the well is measured, no reply depends on its true recovery" {
   with_server(recovery: each("0", "2000"), () => {
     expect send("STATUS").ends_with("recovery not known yet")
     expect send("WATER in 48h").starts_with("OK Thu 05:00 4120L to spare")
-    expect send("HERD bat #1 1000 sheep").ends_with("no estimate until the well is measured")
+    expect send("HERD bat #1 1000 sheep")
+      .ends_with("no estimate until the well is measured, order before Wed 05:00")
   })
 }
 

@@ -35,11 +35,16 @@ fn no_estimate(station: Station) -> Text {
 
 fn estimate(station: Station, herd: Herd) -> Text {
   if herd.is_watered() { return "all watered" }
-  match forecast.finish(station, herd.name) {
+  finish = forecast.finish(station, herd.name)
+  done = match finish {
     some(at) if herd.ordered < herd.need => "done about {calendar.format(at)} if all is ordered"
     some(at) => "done about {calendar.format(at)}"
     none => no_estimate(station)
   }
+
+  deadline = herd.forgotten_at() else return done
+  if finish is some(at) and at <= deadline { return done }
+  "{done}, order before {calendar.format(deadline)}"
 }
 
 fn progress(station: Station, name: Name) -> Text {
