@@ -853,3 +853,31 @@ test "a herd that would be forgotten before its turn is told when to order by" {
     expect send("WHEN tuya").starts_with("OK tuya need 500L, ordered 100L")
   })
 }
+
+// These two are why README.md puts no bound on how far off a finishing time can be.
+test "another herd's order can leave a herd with nothing at its finishing time" {
+  with_server(speed: "60", at: after_dusk, () => {
+    wait(41m)  // until two on Wednesday afternoon
+    send_orders(["HERD dorj #1 850 sheep in 28h", "FILL dorj #2 4250L"])
+    send_orders(["HERD bat #1 500 sheep in 40h", "FILL bat #2 2500L"])
+    send_orders(["HERD nara #1 1050 sheep in 2h"])
+    expect send("WHEN bat").ends_with("done about Fri 16:58")
+    wait(25m)
+    send_orders(["FILL nara #2 5250L"])
+    wait(25m + 58s)
+    expect send("STATUS").starts_with("OK Fri 16:58")
+    expect send("WHEN bat").contains("drunk 0L")
+  })
+}
+
+test "mixed weather alone can leave a herd over 700 L short at its finishing time" {
+  with_server(speed: "60", at: after_dusk, () => {
+    wait(43m)  // until four on Wednesday afternoon
+    send_orders(["HERD bat #1 400 sheep in 42h", "FILL bat #2 2000L"])
+    send_orders(["HERD nara #1 1550 sheep in 24h", "FILL nara #2 7750L"])
+    expect send("WHEN bat").ends_with("done about Fri 17:26")
+    wait(49m + 26s)
+    expect send("STATUS").starts_with("OK Fri 17:26")
+    expect send("WHEN bat").contains("ordered 2000L, drunk 1277L")
+  })
+}
