@@ -100,12 +100,13 @@
 - **Nobody signs in.** Anyone who can reach the port can order or cancel in anyone's name. They can
   also fill the line with made-up herds, which shuts out real ones for three days, and then ask for
   estimates in a burst that keeps the server busy for some 40 seconds.
-- **An estimate is no guarantee, even for a booking.** It can be too hopeful in three ways.
-  - Weather that the forecast didn't try, or an order at another time, shifts the pump's waits for
-    the well. That can hold back up to 300 L until a wait ends, which at a slow well can take a day.
-    If a herd that's ahead in line arrives meanwhile, mine waits for that one too.
-  - Where there's a booking in line, herds that order at times which the forecast didn't try can
-    change what's held. A small herd that was told minutes may then wait until the next day.
+- **An estimate is no guarantee, even for a booking.** Each of these can make a herd a night or more
+  late, or an offer too large, so it's wise to ask `WHEN` again before setting out.
+  - Mixed weather, which the forecast didn't try, shifts the pump's waits for the well and changes
+    what the other herds drink first.
+  - So can another herd's order, at a time that the forecast didn't try. Where there's a booking in
+    line, it can also change what's held.
+  - A later caller can drink what isn't held, as before a hold begins, or take a turn if it's small.
   - A well that slows down is overrated until it has been measured again. That takes two or three
     days while herds use it, and about two weeks while only the household does.
 - **The date is read only at startup,** so a clock that jumps can't disturb the well. If the clock is

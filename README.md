@@ -53,6 +53,11 @@ A herd with nothing on order is forgotten a day after it arrived or last drank. 
 later than that, or it has none, its replies end with a warning such as `order before Tue 21:00`. A
 `FILL` before that minute, however small, keeps its place until a day after that water is drunk.
 
+## An estimate is no guarantee
+**Mixed weather, another herd's order or a later caller can make your herd a night or more late, even
+if it's booked.** They can also leave less water than `WATER` offered. So it's wise to ask `WHEN` again
+before you set out.
+
 ## A few animals go first
 If your whole herd needs at most 100 L, as two horses or twenty sheep do, it's small. While it's at
 the well with water on order, it drinks before any larger herd, even one that's booked or has begun.
@@ -148,6 +153,5 @@ checked as it's read, for possible levels and orders.
   With a booking in line they sometimes don't, as REVIEWS.md shows.
 - That data from earlier builds still opens (test/before-bookings/, test/before-small-herds/).
 - How well the recovery is learned, and that it doesn't drift over months.
-- How good the estimates are: the six-day horizon, and that where nobody books, an offer or a
-  finishing time counts on at most 300 L too much, whatever the weather and whenever a herd in line
-  orders. An estimate isn't a guarantee, and NOTES.md says when one can be too hopeful.
+- The six-day horizon, and how close the estimates come for some short lines. That puts no bound on
+  how far off an offer or a finishing time can be. NOTES.md says when one can be too hopeful.

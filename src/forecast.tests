@@ -118,7 +118,8 @@ test "an estimate looks exactly six days ahead" {
 }
 
 // More sun, or an earlier order, also brings the pump's rests forward. So it may be resting at a
-// time when the forecast had it lift this much more.
+// time when the forecast had it lift this much more. That bounds the error only for the lines that
+// are tried here, and src/main.tests has two that are further off.
 const one_pump_cycle = (waterworks.restart_level - waterworks.stop_level) / liter
 
 type Date = Int where 0 <= it < 1000
