@@ -69,7 +69,9 @@ crash_and_restart
 for name in $names; do
   expect_reply "BOOK $name #4 4000 sheep in 24h" "SEEN $name #4 booked, need 20000L, ordered 20000L*"
 done
+expect_reply "LEAVE $last #0" "NO $last #0 that number is older than your herd*"
 expect_reply 'STATUS' 'OK *, held 4120L'
+expect_reply 'WATER in 48h' 'OK * 0L to spare*'
 
 for name in $names; do
   expect_reply "LEAVE $name #5" "OK $name #5 not in line"
@@ -85,6 +87,7 @@ for i in $(seq 199); do
   esac
 done
 expect_reply 'WHEN mixed-100' 'OK mixed-100 need 100L, ordered 0L*'
+expect_reply 'WHEN mixed-199' 'OK mixed-199 need 20000L, ordered 0L*, order before *'
 expect_reply 'ASK 20 sheep in 48h' 'OK need 100L, *'
 
 kill "$pid"
