@@ -1,10 +1,9 @@
 # Notes
 
 ## Open questions
-- **May a small herd drink water that's held for a booking ahead of it?** The ticket has it drink as
-  though it stood at the front of the line, where nothing is held. But rule 7 must always hold, and the
-  ticket doesn't name it. So it may not: it goes first only for water that isn't held from it. A rider
-  behind a large booking can therefore still wait until morning.
+- **Should a herder be told which number to beat?** The refusal only says to use a higher one. If he
+  mistyped a large number, or a stranger used one in his name, he has to guess. After the largest,
+  9223372036854775807, he can't fill or leave at all, and waits until that herd is watered or forgotten.
 
 ## Rules that must always hold
 1. The pump never uncovers its intake, whatever is ordered. Once it has stopped for low water, it
@@ -32,8 +31,8 @@
 - Of the herds that are at the well and have water on order, the small ones drink first, even if a
   larger one is booked or has begun. Among small herds, and among larger ones, the first announced
   drinks first. A herd is taken to arrive when it said it would.
-- Holds go by place in line, for small herds too. In a minute when all the water is held from a small
-  herd, nobody gives way to it.
+- Holds go by place in line. A small herd may not drink what's held for a booking ahead of it, however
+  small the booking. In a minute when all the water is held from a small herd, nobody gives way to it.
 - A fill needs an announced herd, and a herd's fills can't add up to more than it needs.
 - A booking joins the end of the line and orders all its water, in one step. It holds from 24 hours
   before its herd arrives, that minute included, until the herd is watered or leaves.
@@ -98,8 +97,8 @@
 - **Nothing reserves minutes.** A small herd that's announced later delays a larger one, even a booked
   one. The well can't tell if a flock has been announced as many small herds.
 - **Nobody signs in.** Anyone who can reach the port can order or cancel in anyone's name. They can
-  also fill the line with made-up herds, which shuts out real ones for three days, and then ask for
-  estimates in a burst that keeps the server busy for some 40 seconds.
+  also fill the line with made-up herds, which shuts out real ones for three days, and then keep the
+  server busy for as long as they go on asking for estimates, even within the rate limit.
 - **An estimate is no guarantee, even for a booking.** Each of these can make a herd a night or more
   late, or an offer too large, so it's wise to ask `WHEN` again before setting out.
   - Mixed weather, which the forecast didn't try, shifts the pump's waits for the well and changes

@@ -100,10 +100,13 @@ For an estimate, it runs a copy of the station ahead at that rate (src/forecast.
   and nor does a refused one. A copy counts as `SEEN` if that same order was accepted, and not
   otherwise. No number is ever forgotten, and no order gets past this check (src/state.stet,
   src/main.stet).
+- **One visit at a time.** A herd keeps the number of the `HERD` or `BOOK` that put it in line, and a
+  `FILL` or `LEAVE` with a lower one changes nothing at the well. Any other new `LEAVE` for a herd in
+  line is accepted (src/state.stet). A herd from an earlier build's data counts as number 0.
 - **Exactly what you order.** A new fill is accepted unless it's more than its herd has left to
-  order, or the herd isn't in line. It adds exactly its liters to that herd's order. A new booking is
-  accepted unless the line is full, or that name's herd is in line and not yet watered. It joins the
-  end of the line with exactly its liters on order (src/state.stet).
+  order, its number is below the herd's, or the herd isn't in line. It adds exactly its liters to that
+  herd's order. A new booking is accepted unless the line is full, or that name's herd is in line and
+  not yet watered. It joins the end of the line with exactly its liters on order (src/state.stet).
 - **No fill or booking is lost.** However much time passes, what the herds are owed falls only by
   what they drink from the trough. No order takes it away, except a `LEAVE` in the herd's own name. A
   herd never drinks more than was ordered for it (src/station.stet, src/state.stet, src/herds.stet).
@@ -127,7 +130,8 @@ For an estimate, it runs a copy of the station ahead at that rate (src/forecast.
   A finishing time is no sooner than the forecasts in which the days to come are all clear, all cloudy
   and all overcast (src/forecast.stet). A mix of such days can be worse than any of the three.
 - **`WATER` leaves what the other herds need.** Its liters leave the reserve and enough for every herd
-  in line, at the levels that are forecast if none of them orders any more before then
+  in line, at the levels that are forecast if none of them orders any more before then. They also
+  leave what the bookings in that forecast hold from a newcomer, even if a hold has yet to begin
   (src/forecast.stet). That it offers all the rest is only tested.
 
 **Nothing is proved about how long you'll wait,** or that an estimate comes true. That a whole fill
@@ -147,11 +151,11 @@ checked as it's read, for possible levels and orders.
 - That orders and their numbers survive crashes, power cuts and a full disk, and are confirmed only
   once they're saved.
 - That `HERD` puts a herd at the end of the line, that `LEAVE` takes it out, that a herd keeps its
-  place through its own fills and as time passes, and when an idle herd is forgotten.
+  place through its own fills and as time passes, and when an idle herd is warned and forgotten.
 - That `ASK` gives the same times as `BOOK` and `WATER` would, and what `STATUS` shows as held.
-- That finishing times allow for small herds going first, including when another herd orders late.
-  With a booking in line they sometimes don't, as REVIEWS.md shows.
-- That data from earlier builds still opens (test/before-bookings/, test/before-small-herds/).
+- That finishing times allow for small herds going first, whether the other herds order now, as they
+  arrive or never. An order at some other time can still make a herd later.
+- That data from earlier builds still opens (the folders in test/), and its herds take any number.
 - How well the recovery is learned, and that it doesn't drift over months.
 - The six-day horizon, and how close the estimates come for some short lines. That puts no bound on
   how far off an offer or a finishing time can be. NOTES.md says when one can be too hopeful.
