@@ -460,7 +460,12 @@ fn model_finish(station: Station, place: Size, others_order: Bool, outlook: Outl
 
 fn expect_done_when_told(station: Station) {
   for place, herd in station.line.herds {
-    told = finish(station, herd.name) else panic("it's within the horizon")
+    told = finish(station, herd.name) else {
+      // That's about what the tank and four overcast days can give.
+      expect station.line.thirst() > 14_000 * liter
+      continue
+    }
+
     outlooks = Sky.all.map(always) + [Outlook { sky: :clear, until: herd.arrives }]
     for outlook in outlooks {
       for others_order in [false, true] {
@@ -492,4 +497,11 @@ test "two flocks and a rider at dusk are done by their finishing times, in any o
   }
 
   expect_done_when_told(station_with(visitors, 21 * hour))
+}
+
+test "the last of four large herds that are two days away may have no finishing time" {
+  visitor = Visitor { visit: each(Visit.all), need: 5000, journey: 2 * day }
+  station = station_with(List.filled(4, visitor), 21 * hour)
+  expect finish(station, "herd-3") is none
+  expect_done_when_told(station)
 }
