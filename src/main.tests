@@ -22,10 +22,29 @@ fn with_server(speed: Str = "1", recovery: Str = "200", at: Moment = before_dawn
   })
 }
 
-// Returns the reply, which is empty if there wasn't one.
-fn send(message: Str, phone: Str = "phone") -> Text {
+// Returns the datagram that comes back, which is empty if there wasn't one.
+fn exchange(message: Str, phone: Str = "phone") -> Text {
   udp_connect_to(phone, 8090)
-  write_bytes(phone, message, 5s).bytes().utf8_lossy().trim_end()
+  write_bytes(phone, message, 5s).bytes().utf8_lossy()
+}
+
+// Returns the reply without its newline.
+fn send(message: Str, phone: Str = "phone") -> Text { exchange(message, phone).trim_end() }
+
+// Reads a time such as "Tue 07:28".
+fn minute_of_week(time: Str) -> Int? {
+  days = try ["Mon", "Tue", "Wed", "Thu", "Fri", "Sat", "Sun"].find(time[..3])
+  (days * 24 + try time[4..6].to_int()) * 60 + try time[7..].to_int()
+}
+
+fn time_at_well() -> Text { send("STATUS").trim_prefix("OK ").cut_text(" sun").0 }
+
+// Waits until it's next that time at the well, whose server was started with that speed.
+fn wait_until(time: Str, speed: Int = 1) {
+  now = minute_of_week(time_at_well()) else panic("the status has a time")
+  end = minute_of_week(time) else panic("the test gives a time")
+  wait(1m * (end - now).floor_mod(7 * 24 * 60) / speed)
+  expect time_at_well() == time
 }
 
 test "a herd is announced once, and is remembered after a power cut" {
@@ -879,5 +898,98 @@ test "mixed weather alone can leave a herd over 700 L short at its finishing tim
     wait(49m + 26s)
     expect send("STATUS").starts_with("OK Fri 17:26")
     expect send("WHEN bat").contains("ordered 2000L, drunk 1277L")
+  })
+}
+
+test "a fill in the last minute keeps a herd's place, and a minute later the herd is forgotten" {
+  with_server(at: after_dusk, () => {
+    send_orders(["BOOK bat #1 2000 sheep", "HERD tuya #1 100 sheep", "HERD dorj #1 100 sheep"])
+    wait_until("Tue 20:59")
+    expect send("FILL tuya #2 1L").starts_with("OK tuya #2")
+    wait_until("Tue 21:00")
+    expect send("FILL dorj #2 1L") == "NO dorj #2 announce your herd first; use a new number next"
+    expect send("HERD dorj #1 100 sheep") == "SEEN dorj #1 not in line"
+    expect send("WHEN tuya")
+      == "OK tuya need 500L, ordered 1L, drunk 0L, done about Thu 13:17 if all is ordered"
+  })
+}
+
+test "a herd that has drunk its order is warned, and forgotten a day later, despite a power cut" {
+  with_server(at: after_dusk, () => {
+    send_orders(["HERD bat #1 2000 sheep", "FILL bat #2 300L"])
+    wait_until("Mon 21:09")
+    expect send("WHEN bat")
+      == "OK bat need 10000L, ordered 300L, drunk 270L, no estimate until the well is measured"
+    wait_until("Mon 21:10")
+    power_loss()
+    start([])
+    expect send("WHEN bat")
+      == "OK bat need 10000L, ordered 300L, drunk 300L, no estimate until the well is measured, order before Tue 21:09"
+    wait_until("Tue 21:08")
+    expect send("WHEN bat").starts_with("OK bat need 10000L, ordered 300L, drunk 300L")
+    wait_until("Tue 21:09")
+    expect send("WHEN bat") == "OK bat not in line"
+  })
+}
+
+test "after announcing with the largest number, a herder waits until his herd is forgotten" {
+  with_server(at: after_dusk, () => {
+    send_orders(["HERD bat #9223372036854775807 100 sheep"])
+    expect send("FILL bat #1 500L")
+      == "NO bat #1 that number is older than your herd; use a higher number next"
+    wait_until("Tue 21:00")
+    send_orders(["HERD bat #2 100 sheep"])
+    expect send("FILL bat #3 500L")
+      == "OK bat #3 need 500L, ordered 500L, drunk 0L, done about Tue 21:17"
+  })
+}
+
+test "a name is the same in either case, and a copy is known by its need and journey" {
+  with_server(at: after_dusk, () => {
+    send_orders(["BOOK bat #50 100 sheep in 3h"])
+    expect send("BOOK Bat #2 20 horses")
+      == "NO bat #2 your herd is already in line; use a new number next"
+    send_orders(["HERD tuya #1 100 sheep"])
+    expect send("FILL tuya #2 500L")
+      == "OK tuya #2 need 500L, ordered 500L, drunk 0L, done about Mon 21:17"
+    expect send("BOOK BAT #50 125 goats in 180m")
+      == "SEEN bat #50 booked, need 500L, ordered 500L, drunk 0L, done about Tue 00:17"
+  })
+}
+
+test "with no herds, the tank is full by noon, and the well recovers through the afternoon" {
+  with_server(at: after_dusk, () => {
+    wait_until("Tue 12:00")
+    expect send("STATUS")
+      == "OK Tue 12:00 sun 97%, pump off (tank full), well 103cm, tank 5000L, trough 0L, recovery 200L/h"
+    expect send("WATER")
+      == "OK Tue 12:00 4460L to spare: 892 sheep or 1,115 goats or 148 cattle or 127 horses or 74 camels"
+    wait_until("Tue 21:00")
+    expect send("STATUS")
+      == "OK Tue 21:00 sun 0%, pump off (tank full), well 201cm, tank 5000L, trough 0L, recovery 200L/h"
+  })
+}
+
+test "a booking that doesn't hold yet is held for only while a holding one is behind it" {
+  with_server(at: after_dusk, () => {
+    send_orders(["BOOK bat #1 100 sheep in 3h", "BOOK tuya #1 100 sheep in 30h"])
+    expect send("STATUS").ends_with("held 620L")
+    send_orders(["BOOK dorj #1 1 goat in 5h"])
+    expect send("STATUS").ends_with("held 1124L")
+    send_orders(["LEAVE dorj #2", "LEAVE bat #2"])
+    expect send("STATUS").ends_with("recovery not known yet")
+    expect send("WATER").contains(" 1340L to spare")
+  })
+}
+
+test "a reply with the longest name and number and a warning is sent whole, at over 160 bytes" {
+  with_server(at: after_dusk, () => {
+    name = "a".repeat(32)
+    fill = "FILL {name} #9223372036854775807 1000L"
+    send_orders(["HERD {name} #9223372036854775806 4000 sheep", fill])
+    wait_until("Mon 22:00")
+    reply = "SEEN {name} #9223372036854775807 need 20000L, ordered 1000L, drunk 1000L, no estimate until the well is measured, order before Tue 21:33"
+    expect reply.size == 162
+    expect exchange(fill) == "{reply}\n"
   })
 }
