@@ -169,7 +169,7 @@ spec fn may_assume(
 }
 
 // Returns when the last of a herd's animals will have drunk, or none if that's beyond the horizon.
-pub fn finish(station: Station, name: Name) -> Minute? {
+pub fn finishing_time(station: Station, name: Name) -> Minute? {
   // **Any sky.** The answer allows for the days to come being all clear, cloudy or overcast.
   claim every sky: Sky {
     if result is some(at) {
@@ -204,9 +204,10 @@ pub fn finish(station: Station, name: Name) -> Minute? {
 const newcomer: Name = "?"
 
 // Returns the finishing time that a booking under a new name would be told.
-pub fn finish_if_booked(station: Station, need: Liters, arrival: Minute) -> Minute? fails Refusal {
-  claim if succeeds { last finish returned time and time == result }
-  claim before finish(trial, name) {
+pub fn finishing_time_if_booked(station: Station, need: Liters, arrival: Minute) -> Minute?
+    fails Refusal {
+  claim if succeeds { last finishing_time returned time and time == result }
+  claim before finishing_time(trial, name) {
     trial.now == station.now
       and trial.works == station.works
       and trial.learner == station.learner
@@ -215,7 +216,7 @@ pub fn finish_if_booked(station: Station, need: Liters, arrival: Minute) -> Minu
 
   var trial = copy station
   trial.line.book(newcomer, need, arrival)
-  finish(trial, newcomer)
+  finishing_time(trial, newcomer)
 }
 
 fn finish_under(station: Station, place: Size, outlook: Outlook) -> Minute? {

@@ -23,22 +23,22 @@ test "a herd waits for its journey, and for the herds ahead of it" {
   var station = Station(0)
   station.line.announce("bat", 900, hour)
   station.line.announce("tuya", 300, hour)
-  expect finish(station, "bat") == hour + 30
-  expect finish(station, "tuya") == hour + 40
+  expect finishing_time(station, "bat") == hour + 30
+  expect finishing_time(station, "tuya") == hour + 40
 }
 
 test "an unmeasured well is counted on only for the water that stands in it" {
   var station = Station(0)
   station.line.announce("bat", 4000, 0)
   station.line.announce("tuya", 401, 0)
-  expect finish(station, "bat") is not none
-  expect finish(station, "tuya") is none
+  expect finishing_time(station, "bat") is not none
+  expect finishing_time(station, "tuya") is none
 }
 
 test "once the recovery is learned, an estimate for the same day is exact" {
   var station = station_at(10 * hour, 200)
   station.line.announce("bat", 5500, station.now)
-  expect finish(station, "bat") == water(edit station, "bat", 5500, 200)
+  expect finishing_time(station, "bat") == water(edit station, "bat", 5500, 200)
   expect station.now < day
 }
 
@@ -48,7 +48,7 @@ test "a slower well gives a later estimate, which is within a day of the truth" 
     recovery = Recovery(rate)
     var station = station_at(12 * hour, recovery)
     station.line.announce("bat", 8000, station.now)
-    estimate = finish(station, "bat") else panic("it's within the horizon")
+    estimate = finishing_time(station, "bat") else panic("it's within the horizon")
     expect estimate > previous
     expect 0 <= estimate - water(edit station, "bat", 8000, recovery) < day
     previous = estimate
@@ -86,7 +86,7 @@ fn estimates_on(date: Int) -> (Int, Int?) {
   station.run_until(station.now + 12 * hour, 200)
   offer = spare_liters_at(station, (date + 1) * day + 11 * hour)
   station.line.announce("tuya", 9000, station.now)
-  (offer, finish(station, "tuya").map(at => at - station.now))
+  (offer, finishing_time(station, "tuya").map(at => at - station.now))
 }
 
 test "days that look alike give the same estimates, whatever weather follows them" {
@@ -106,15 +106,15 @@ test "a day that hasn't dawned is taken to be overcast" {
   expect sun.sky(8 * day) is :clear and sun.sky(9 * day) is :overcast
   var station = Station(each(8 * day + 19 * hour + 30, 9 * day, 9 * day + 6 * hour))
   station.line.announce("bat", 3500, station.now)
-  expect finish(station, "bat") == water(edit station, "bat", 3500, 0)
+  expect finishing_time(station, "bat") == water(edit station, "bat", 3500, 0)
 }
 
 test "an estimate looks exactly six days ahead" {
   var station = Station(0)
   station.line.announce("bat", 300, 6 * day - 10)
   station.line.announce("tuya", 30, 6 * day)
-  expect finish(station, "bat") == 6 * day
-  expect finish(station, "tuya") is none
+  expect finishing_time(station, "bat") == 6 * day
+  expect finishing_time(station, "tuya") is none
 }
 
 // More sun, or an earlier order, also brings the pump's rests forward. So it may be resting at a
@@ -168,7 +168,7 @@ test "an estimate is for the worst time at which another herd could order" {
   // In this one case, the pump is stopping and starting when Tuya arrives. The estimate is for the
   // order that leaves the least water, but another catches the pump at a worse point of its cycle.
   missed = if bat_needs == 5000 and not is_bat_first { 19 } else { 0 }
-  expect finish(station, "tuya") == latest - missed
+  expect finishing_time(station, "tuya") == latest - missed
 }
 
 test "a herd's estimate allows for the others drinking early, while it's on its way" {
@@ -176,9 +176,9 @@ test "a herd's estimate allows for the others drinking early, while it's on its 
   station.line.announce("tuya", 681, 14 * hour + 39)
   station.line.announce("bat", 2606, 10 * hour + 10)
   station.line.announce("dorj", 3059, 13 * hour + 28)
-  estimate = finish(station, "tuya")
+  estimate = finishing_time(station, "tuya")
   station.line.order_everything()
-  expect estimate == finish(station, "tuya")
+  expect estimate == finishing_time(station, "tuya")
 }
 
 // Bat's herd is on its way and has ordered. Tuya's is at the well, and hasn't ordered yet.
@@ -196,7 +196,7 @@ test "whatever the weather, a herd lacks at most one cycle of the pump at its fi
   recovery = Recovery(each(30, 70, 200))
   var station = station_at(each(0..10) * day + each(5, 22) * hour, recovery)
   station = two_herds(station, each(0, 7, 11, 35) * hour, Liters(each(2000, 6000)))
-  estimate = finish(station, "bat") else {
+  estimate = finishing_time(station, "bat") else {
     expect recovery < 200 or station.learner.recovery() is none
     return
   }
@@ -213,7 +213,7 @@ test "whatever the weather, a herd lacks at most one cycle of the pump at its fi
 test "a herd that's alone at the well isn't late because the day is clear" {
   var station = station_at(22 * hour, 30)
   station.line.announce("bat", 4900, station.now)
-  estimate = finish(station, "bat") else panic("it's within the horizon")
+  estimate = finishing_time(station, "bat") else panic("it's within the horizon")
   expect water(edit station, "bat", 4900, 30) <= estimate
   expect sun.sky(station.now) is :clear
 }
@@ -222,7 +222,7 @@ test "if the days to come are alike and herds order promptly, a herd is done by 
   recovery = Recovery(each(30, 70, 200))
   var station = station_at(22 * hour, recovery)
   station = two_herds(station, each(0, 11, 35) * hour, Liters(200 * each(1..40)))
-  estimate = finish(station, "bat") else {
+  estimate = finishing_time(station, "bat") else {
     expect recovery < 200
     return
   }
@@ -238,15 +238,15 @@ test "a finishing time allows for a hold that starts on the way" {
   station.line.book("bat", 4000, station.now + day + 30)
   station.line.announce("tuya", 900, station.now)
   station.line.announce("dorj", 101, station.now)
-  expect finish(station, "tuya") == station.now + 30
-  expect finish(station, "dorj") is some(at) and at > day + 6 * hour
+  expect finishing_time(station, "tuya") == station.now + 30
+  expect finishing_time(station, "dorj") is some(at) and at > day + 6 * hour
 }
 
 test "a finishing time allows for a hold that ends on the way, and frees its last 120 L" {
   var station = Station(0)
   station.line.book("bat", 1500, hour)
   station.line.announce("tuya", 500, 0)
-  expect finish(station, "tuya") == hour + 50 + 4
+  expect finishing_time(station, "tuya") == hour + 50 + 4
 }
 
 test "an offer sets aside a booked herd's need and its hold's 120 L, and no more" {
@@ -265,7 +265,7 @@ test "a finishing time doesn't count on a hold for water that another herd hasn'
   if each(false, true) { station.line.order_fill("nara", 4000) }
   has_ordered = each(false, true)
   if has_ordered { station.line.order_fill("tuya", 2000) }
-  estimate = finish(station, "tuya")
+  estimate = finishing_time(station, "tuya")
 
   station.line.order_everything_for([3])
   var latest = 0
@@ -311,14 +311,14 @@ test "a rider's finishing time allows for a flock that orders just in time to dr
     if place == rider { station.line.book("tuya", 70, 23 * hour) }
   }
 
-  expect finish(station, "tuya") == worst_finish(station, rider, flock)
+  expect finishing_time(station, "tuya") == worst_finish(station, rider, flock)
 }
 
 test "a flock's finishing time allows for a rider who orders once it has begun" {
   var station = Station(0)
   station.line.book("bat", 900, hour)
   station.line.announce("tuya", 70, each(0, hour + 10))
-  expect finish(station, "bat") == hour + 33
+  expect finishing_time(station, "bat") == hour + 33
   expect worst_finish(station, 0, 1) == hour + 33
 }
 
@@ -327,7 +327,7 @@ test "a flock's finishing time allows for a rider who drinks before its own orde
   station.line.announce("bat", 1950, hour)
   station.line.book("dorj", 200, 20 * hour)
   station.line.announce("tuya", 70, 0)
-  estimate = finish(station, "bat")
+  estimate = finishing_time(station, "bat")
 
   station.line.order_fill("tuya", 70)
   station.run_until(hour, 200)
@@ -343,7 +343,7 @@ test "a rider's finishing time allows for a late order that a booking ahead of h
   station.line.book("bat", 1000, arrival + 6 * hour)
   station.line.announce("nara", 1500, station.now)
   station.line.book("tuya", 70, arrival)
-  estimate = finish(station, "tuya")
+  estimate = finishing_time(station, "tuya")
 
   station.run_until(arrival - hour, 200)
   station.line.order_fill("nara", 1500)
@@ -356,7 +356,7 @@ test "a rider's finishing time doesn't count on a hold for water that a flock ha
   station.line.book("tuya", 70, 4 * hour)
   station.line.announce("nara", 3000, 0)
   station.line.order_fill("nara", 3000)
-  estimate = finish(station, "tuya")
+  estimate = finishing_time(station, "tuya")
 
   station.run_until(3 * hour, 200)
   station.line.order_fill("bat", 1000)
@@ -399,9 +399,9 @@ test "asking agrees with booking, and with asking for an offer at every minute" 
   while first <= end and spare_liters_at(station, first) < need { first += 1 }
   expect first_with_enough(station, need, arrival, end) == if first <= end { first } else { none }
 
-  asked = finish_if_booked(station, need, arrival)
+  asked = finishing_time_if_booked(station, need, arrival)
   station.line.book("bat", need, arrival)
-  expect asked == finish(station, "bat")
+  expect asked == finishing_time(station, "bat")
 }
 
 // Draws herds that are mostly near enough and small enough to meet at the trough.
@@ -460,7 +460,7 @@ fn model_finish(station: Station, place: Size, others_order: Bool, outlook: Outl
 
 fn expect_done_when_told(station: Station) {
   for place, herd in station.line.herds {
-    told = finish(station, herd.name) else {
+    told = finishing_time(station, herd.name) else {
       // That's about what the tank and four overcast days can give.
       expect station.line.thirst() > 14_000 * liter
       continue
@@ -502,6 +502,6 @@ test "two flocks and a rider at dusk are done by their finishing times, in any o
 test "the last of four large herds that are two days away may have no finishing time" {
   visitor = Visitor { visit: each(Visit.all), need: 5000, journey: 2 * day }
   station = station_with(List.filled(4, visitor), 21 * hour)
-  expect finish(station, "herd-3") is none
+  expect finishing_time(station, "herd-3") is none
   expect_done_when_told(station)
 }

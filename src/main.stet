@@ -20,9 +20,9 @@ claim never uses Line.order_fill except [State.submit]
 claim never uses Line.leave except [State.submit]
 
 // Only a forecast, which works on a copy, orders water that nobody asked for.
-claim never uses Line.order_everything except [forecast.finish]
-claim never uses Line.order_everything_for except [forecast.finish]
-claim never uses Line.book except [State.submit, forecast.finish_if_booked]
+claim never uses Line.order_everything except [forecast.finishing_time]
+claim never uses Line.order_everything_for except [forecast.finishing_time]
+claim never uses Line.book except [State.submit, forecast.finishing_time_if_booked]
 
 // No herd drinks except in its turn, where holds are kept.
 claim never uses Waterworks.drink except [Line.water]

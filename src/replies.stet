@@ -35,7 +35,7 @@ fn no_estimate(station: Station) -> Text {
 
 fn estimate(station: Station, herd: Herd) -> Text {
   if herd.is_watered() { return "all watered" }
-  finish = forecast.finish(station, herd.name)
+  finish = forecast.finishing_time(station, herd.name)
   done = match finish {
     some(at) if herd.ordered < herd.need => "done about {calendar.format(at)} if all is ordered"
     some(at) => "done about {calendar.format(at)}"
@@ -83,7 +83,7 @@ pub fn water(station: Station, journey: Journey) -> Text {
 
 pub fn ask(station: Station, need: Liters, journey: Journey) -> Text {
   arrival = station.now + journey
-  finish = forecast.finish_if_booked(station, need, arrival) catch reason {
+  finish = forecast.finishing_time_if_booked(station, need, arrival) catch reason {
     return "NO {explain(reason)}"
   }
 
