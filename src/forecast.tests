@@ -9,14 +9,19 @@ fn station_at(now: Minute, recovery: Recovery) -> Station {
   station
 }
 
-// Orders an announced herd's water, and returns when it really finishes drinking.
-fn water(edit station: Station, name: Name, liters: Liters, recovery: Recovery) -> Minute {
-  station.line.order_fill(name, liters)
-  while station.line.herd(name) is some(herd) and not herd.is_watered() {
-    station.run_until(station.now + 1, recovery)
+// Returns when the herd is watered, given what happens in each minute until then.
+fn step_until_watered(edit station: Station, name: Name, minute: fn(edit Station)) -> Minute {
+  while not (station.line.herd(name) else panic("the herd is in line")).is_watered() {
+    minute(edit station)
   }
 
   station.now
+}
+
+// Orders an announced herd's water, and returns when it really finishes drinking.
+fn water(edit station: Station, name: Name, liters: Liters, recovery: Recovery) -> Minute {
+  station.line.order_fill(name, liters)
+  step_until_watered(edit station, name, real => real.run_until(real.now + 1, recovery))
 }
 
 test "a herd waits for its journey, and for the herds ahead of it" {
@@ -153,17 +158,7 @@ test "an estimate is for the worst time at which another herd could order" {
   station.line.announce("tuya", 4070, arrival)
   if not is_bat_first { station.line.announce("bat", bat_needs, station.now) }
   station.line.order_fill("tuya", 4070)
-
-  var latest = 0
-  for order_time in station.now..arrival + 3 * hour {
-    var trial = copy station
-    while trial.line.herd("tuya") is some(herd) and not herd.is_watered() {
-      if trial.now == order_time { trial.line.order_fill("bat", bat_needs) }
-      _ = trial.step(if trial.now < day { :clear } else { :overcast }, 200)
-    }
-
-    latest = max(latest, trial.now)
-  }
+  latest = worst_finish(station, "tuya", "bat", orders_before: arrival + 3 * hour)
 
   // In this one case, the pump is stopping and starting when Tuya arrives. The estimate is for the
   // order that leaves the least water, but another catches the pump at a worse point of its cycle.
@@ -263,38 +258,37 @@ test "a finishing time doesn't count on a hold for water that another herd hasn'
   station.line.book("bat", 100, station.now + 20 * hour)
   station.line.announce("nara", 4000, station.now)
   if each(false, true) { station.line.order_fill("nara", 4000) }
-  has_ordered = each(false, true)
-  if has_ordered { station.line.order_fill("tuya", 2000) }
+  if each(false, true) { station.line.order_fill("tuya", 2000) }
   estimate = finishing_time(station, "tuya")
 
-  station.line.order_everything_for([3])
-  var latest = 0
-  for order_time in station.now..=arrival {
-    var trial = copy station
-    while not trial.line.herds[0].is_watered() {
-      if trial.now == order_time { trial.line.order_fill("dorj", 1500) }
-      if trial.now == arrival and not has_ordered { trial.line.order_fill("tuya", 2000) }
-      _ = trial.step(:overcast, 200)
-    }
-
-    latest = max(latest, trial.now)
-  }
-
-  expect estimate == latest
+  order_the_rest(edit station, "nara")
+  expect estimate == worst_finish(station, "tuya", "dorj", orders_before: arrival + 1)
 }
 
-// Returns the latest that the herd in one place is watered, whenever the herd in another orders.
-// The sky is as it is today, and then overcast.
-fn worst_finish(station: Station, place: Size, other: Size) -> Minute {
-  var latest = 0
-  for order_time in station.now..station.line.herds[place].arrives + hour {
-    var trial = copy station
-    while not trial.line.herds[place].is_watered() {
-      if trial.now == order_time { trial.line.order_everything_for([other]) }
-      _ = trial.step(if trial.now < day { :clear } else { :overcast }, 200)
-    }
+fn order_the_rest(edit station: Station, name: Name) {
+  place = station.line.herds.find_where(herd => herd.name == name) else panic("the herd is in line")
+  station.line.order_everything_for([place])
+}
 
-    latest = max(latest, trial.now)
+// Returns when the herd is watered if the sky stays overcast and the well doesn't refill.
+fn finish_without_refill(take station: Station, name: Name) -> Minute {
+  step_until_watered(edit station, name, trial => { _ = trial.step(:overcast, 0) })
+}
+
+// Returns the latest that a herd is watered, if it orders as it arrives and the other herd orders
+// at any minute before that time. The first day is clear, and the rest are overcast.
+fn worst_finish(station: Station, name: Name, other: Name, orders_before: Minute) -> Minute {
+  herd = station.line.herd(name) else panic("the herd is in line")
+  var latest = 0
+  for order_time in station.now..orders_before {
+    var start = copy station
+    finish = step_until_watered(edit start, name, trial => {
+      if trial.now == order_time { order_the_rest(edit trial, other) }
+      if trial.now == herd.arrives { order_the_rest(edit trial, name) }
+      _ = trial.step(if trial.now < day { :clear } else { :overcast }, 200)
+    })
+
+    latest = max(latest, finish)
   }
 
   latest
@@ -311,7 +305,7 @@ test "a rider's finishing time allows for a flock that orders just in time to dr
     if place == rider { station.line.book("tuya", 70, 23 * hour) }
   }
 
-  expect finishing_time(station, "tuya") == worst_finish(station, rider, flock)
+  expect finishing_time(station, "tuya") == worst_finish(station, "tuya", "bat", orders_before: day)
 }
 
 test "a flock's finishing time allows for a rider who orders once it has begun" {
@@ -319,7 +313,7 @@ test "a flock's finishing time allows for a rider who orders once it has begun" 
   station.line.book("bat", 900, hour)
   station.line.announce("tuya", 70, each(0, hour + 10))
   expect finishing_time(station, "bat") == hour + 33
-  expect worst_finish(station, 0, 1) == hour + 33
+  expect worst_finish(station, "bat", "tuya", orders_before: 2 * hour) == hour + 33
 }
 
 test "a flock's finishing time allows for a rider who drinks before its own order is held" {
@@ -332,8 +326,8 @@ test "a flock's finishing time allows for a rider who drinks before its own orde
   station.line.order_fill("tuya", 70)
   station.run_until(hour, 200)
   station.line.order_fill("bat", 1950)
-  while not station.line.herds[0].is_watered() { _ = station.step(:overcast, 0) }
-  expect estimate == station.now and station.now > 6 * hour
+  finish = finish_without_refill(station, "bat")
+  expect estimate == finish and finish > 6 * hour
 }
 
 test "a rider's finishing time allows for a late order that a booking ahead of her holds" {
@@ -347,7 +341,8 @@ test "a rider's finishing time allows for a late order that a booking ahead of h
 
   station.run_until(arrival - hour, 200)
   station.line.order_fill("nara", 1500)
-  expect estimate == worst_finish(station, 3, 0) and estimate is some(at) and at > day
+  latest = worst_finish(station, "tuya", "dorj", orders_before: arrival + hour)
+  expect estimate == latest and latest > day
 }
 
 test "a rider's finishing time doesn't count on a hold for water that a flock hasn't ordered" {
@@ -360,8 +355,8 @@ test "a rider's finishing time doesn't count on a hold for water that a flock ha
 
   station.run_until(3 * hour, 200)
   station.line.order_fill("bat", 1000)
-  while not station.line.herds[1].is_watered() { _ = station.step(:overcast, 0) }
-  expect estimate == station.now and station.now > 6 * hour
+  finish = finish_without_refill(station, "tuya")
+  expect estimate == finish and finish > 6 * hour
 }
 
 type Visit = announced | ordered | booked
