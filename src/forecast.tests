@@ -1,28 +1,13 @@
 import random
 import ./calendar { hour }
 import ./herds { Liters }
+import ./offers { first_with_enough, spare_liters_at }
 import ./protocol { Journey }
-
-fn station_at(now: Minute, recovery: Recovery) -> Station {
-  var station = Station(0)
-  station.run_until(now, recovery)
-  station
+import ./trials {
+  MinuteOfDay, Need, Visit, Visitor, Visitors, draw_visitors, one_pump_cycle, station_at,
+  station_with, step_until_watered, water,
 }
-
-// Returns when the herd is watered, given what happens in each minute until then.
-fn step_until_watered(edit station: Station, name: Name, minute: fn(edit Station)) -> Minute {
-  while not (station.line.herd(name) else panic("the herd is in line")).is_watered() {
-    minute(edit station)
-  }
-
-  station.now
-}
-
-// Orders an announced herd's water, and returns when it really finishes drinking.
-fn water(edit station: Station, name: Name, liters: Liters, recovery: Recovery) -> Minute {
-  station.line.order_fill(name, liters)
-  step_until_watered(edit station, name, real => real.run_until(real.now + 1, recovery))
-}
+import ./waterworks { liter }
 
 test "a herd waits for its journey, and for the herds ahead of it" {
   var station = Station(0)
@@ -58,29 +43,6 @@ test "a slower well gives a later estimate, which is within a day of the truth" 
     expect 0 <= estimate - water(edit station, "bat", 8000, recovery) < day
     previous = estimate
   }
-}
-
-test "the water on offer grows with the sun, and leaves out what others will drink" {
-  var station = Station(0)
-  expect spare_liters_at(station, 0) == 2500 - 500 - 40
-  expect spare_liters_at(station, 18 * hour) == 2500 + 2400 - 2 * 40 - 500 - 40
-
-  station.line.announce("bat", 900, hour)
-  expect spare_liters_at(station, each(0, hour + 10, 2 * hour)) == 1060
-  station.line.announce("tuya", 1100, day)
-  expect spare_liters_at(station, 0) == 0
-}
-
-type MinuteOfDay = Int where 0 <= it < day
-
-test "what's on offer now can be drunk without a pause, even if the well stops refilling" (
-  time: MinuteOfDay,
-  recovery: Recovery,
-) {
-  var station = station_at(time, recovery)
-  offer = Liters(spare_liters_at(station, time))
-  station.line.announce("bat", offer, time)
-  expect water(edit station, "bat", offer, 0) == time + offer.ceil_div(30)
 }
 
 // What a new station says at noon on its first day, about the days that follow.
@@ -120,33 +82,6 @@ test "an estimate looks exactly six days ahead" {
   station.line.announce("tuya", 30, 6 * day)
   expect finishing_time(station, "bat") == 6 * day
   expect finishing_time(station, "tuya") is none
-}
-
-// More sun, or an earlier order, also brings the pump's rests forward. So it may be resting at a
-// time when the forecast had it lift this much more. That bounds the error only for the lines that
-// are tried here, and src/main.tests has two that are further off.
-const one_pump_cycle = (waterworks.restart_level - waterworks.stop_level) / liter
-
-type Date = Int where 0 <= it < 1000
-
-test "an offer holds to within one cycle of the pump, whenever a herd in line orders" (
-  date: Date,
-  time: MinuteOfDay,
-  recovery: Recovery,
-  need: Liters,
-  journey: Journey,
-  delay: Journey,
-) {
-  var station = Station(date * day)
-  station.run_until(station.now + time, recovery)
-  station.line.announce("bat", need, station.now)
-  arrival = station.now + journey
-  offer = spare_liters_at(station, arrival)
-
-  station.run_until(min(station.now + delay, arrival), recovery)
-  station.line.order_everything()
-  station.run_until(arrival, recovery)
-  expect spare_liters_at(station, arrival) >= offer - one_pump_cycle
 }
 
 test "an estimate is for the worst time at which another herd could order" {
@@ -242,12 +177,6 @@ test "a finishing time allows for a hold that ends on the way, and frees its las
   station.line.book("bat", 1500, hour)
   station.line.announce("tuya", 500, 0)
   expect finishing_time(station, "tuya") == hour + 50 + 4
-}
-
-test "an offer sets aside a booked herd's need and its hold's 120 L, and no more" {
-  var station = Station(0)
-  station.line.book("bat", 900, each(hour, 2 * day))
-  expect spare_liters_at(station, 0) == 940
 }
 
 test "a finishing time doesn't count on a hold for water that another herd hasn't ordered" {
@@ -359,28 +288,6 @@ test "a rider's finishing time doesn't count on a hold for water that a flock ha
   expect estimate == finish and finish > 6 * hour
 }
 
-type Visit = announced | ordered | booked
-type Need = Int where 1 <= it <= 5000
-
-data Visitor { visit: Visit, need: Need, journey: Journey }
-
-type Visitors = List<Visitor> where it.size <= 4
-
-fn station_with(visitors: Visitors, time: MinuteOfDay) -> Station {
-  var station = station_at(day + time, 200)
-  for i, visitor in visitors {
-    name = Name("herd-{i}")
-    if visitor.visit is :booked {
-      station.line.book(name, visitor.need, station.now + visitor.journey)
-    } else {
-      station.line.announce(name, visitor.need, station.now + visitor.journey)
-      if visitor.visit is :ordered { station.line.order_fill(name, visitor.need) }
-    }
-  }
-
-  station
-}
-
 test "asking agrees with booking, and with asking for an offer at every minute" (
   time: MinuteOfDay,
   visitors: Visitors,
@@ -397,38 +304,6 @@ test "asking agrees with booking, and with asking for an offer at every minute" 
   asked = finishing_time_if_booked(station, need, arrival)
   station.line.book("bat", need, arrival)
   expect asked == finishing_time(station, "bat")
-}
-
-// Draws herds that are mostly near enough and small enough to meet at the trough.
-fn draw_visitors(edit dice: random.Rng, count: Size) -> Visitors {
-  List.filled_by(count, _ => Visitor {
-    visit: Visit.all[dice.below(3)],
-    need: 1 + dice.below([100, 1000, 5000][dice.below(3)]),
-    journey: dice.below([1, hour, 2 * day][dice.below(3)]),
-  })
-}
-
-test "if the forecast comes true, a herd that takes the offer waits only while others drink" (
-  seed: Int,
-) {
-  var dice = random.new(seed)
-  station = station_with(draw_visitors(edit dice, each(1..=4)), dice.below(day))
-  arrival = station.now + dice.below(2) * dice.below(2 * day)
-  offer = Liters.of(spare_liters_at(station, arrival)) else return
-
-  var ahead = Forecast(station, always(:overcast))
-  ahead.run_until(arrival)
-  ahead.station.line.book("bat", offer, arrival)
-  if each(false, true) { ahead.station.line.order_everything() }
-  var lacking = offer * liter
-  while lacking > 0 {
-    thirst = ahead.station.line.thirst()
-    ahead.step()
-    herd = ahead.station.line.herds[station.line.herds.size]
-    gulp = lacking - (herd.need - herd.drunk)
-    expect gulp == min(lacking, 30_000) or (gulp == 0 and ahead.station.line.thirst() < thirst)
-    lacking -= gulp
-  }
 }
 
 // A slow model of when the herd in that place is watered, if it orders its rest as it arrives, and

@@ -4,6 +4,7 @@ import ./animals { Animal }
 import ./calendar
 import ./forecast
 import ./herds { Herd, Liters, Name, Refusal, max_liters }
+import ./offers
 import ./protocol { Journey, Order, Unreadable }
 import ./state { Outcome }
 import ./station { Station }
@@ -76,7 +77,7 @@ pub fn unconfirmed(order: Order) -> Text {
 
 pub fn water(station: Station, journey: Journey) -> Text {
   arrival = station.now + journey
-  liters = forecast.spare_liters_at(station, arrival)
+  liters = offers.spare_liters_at(station, arrival)
   counts = Animal.all.map(animal => (liters / animal.liters).with_noun(animal.name, animal.plural))
   "OK {calendar.format(arrival)} {liters}L to spare: {counts.join(" or ")}"
 }
@@ -89,7 +90,7 @@ pub fn ask(station: Station, need: Liters, journey: Journey) -> Text {
 
   done =
     finish.map(at => "done about {calendar.format(at)} if booked now") else no_estimate(station)
-  enough = forecast.first_with_enough(station, need, arrival, station.now + protocol.max_journey)
+  enough = offers.first_with_enough(station, need, arrival, station.now + protocol.max_journey)
   spare = enough.map(at => ", enough to spare at {calendar.format(at)}") else ""
   "OK need {need}L, {done}{spare}"
 }
