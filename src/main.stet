@@ -8,7 +8,7 @@ import tasks
 import server/saved_state
 import ./calendar { Speed }
 import ./controller { Controller }
-import ./forecast
+import ./finishing
 import ./herds { Line }
 import ./state { State, database }
 import ./talk
@@ -20,9 +20,9 @@ claim never uses Line.order_fill except [State.submit]
 claim never uses Line.leave except [State.submit]
 
 // Only a forecast, which works on a copy, orders water that nobody asked for.
-claim never uses Line.order_everything except [forecast.finishing_time]
-claim never uses Line.order_everything_for except [forecast.finishing_time]
-claim never uses Line.book except [State.submit, forecast.finishing_time_if_booked]
+claim never uses Line.order_everything except [finishing.finishing_time]
+claim never uses Line.order_everything_for except [finishing.finishing_time]
+claim never uses Line.book except [State.submit, finishing.finishing_time_if_booked]
 
 // No herd drinks except in its turn, where holds are kept.
 claim never uses Waterworks.drink except [Line.water]

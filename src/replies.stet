@@ -2,7 +2,7 @@
 // other.
 import ./animals { Animal }
 import ./calendar
-import ./forecast
+import ./finishing
 import ./herds { Herd, Liters, Name, Refusal, max_liters }
 import ./offers
 import ./protocol { Journey, Order, Unreadable }
@@ -31,12 +31,12 @@ table explain(refusal: Refusal) -> Str {
 
 fn no_estimate(station: Station) -> Text {
   if station.learner.recovery() is none { return "no estimate until the well is measured" }
-  "may take over {forecast.horizon_days} days"
+  "may take over {finishing.horizon_days} days"
 }
 
 fn estimate(station: Station, herd: Herd) -> Text {
   if herd.is_watered() { return "all watered" }
-  finish = forecast.finishing_time(station, herd.name)
+  finish = finishing.finishing_time(station, herd.name)
   done = match finish {
     some(at) if herd.ordered < herd.need => "done about {calendar.format(at)} if all is ordered"
     some(at) => "done about {calendar.format(at)}"
@@ -84,7 +84,7 @@ pub fn water(station: Station, journey: Journey) -> Text {
 
 pub fn ask(station: Station, need: Liters, journey: Journey) -> Text {
   arrival = station.now + journey
-  finish = forecast.finishing_time_if_booked(station, need, arrival) catch reason {
+  finish = finishing.finishing_time_if_booked(station, need, arrival) catch reason {
     return "NO {explain(reason)}"
   }
 

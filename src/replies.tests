@@ -28,7 +28,7 @@ test "a herd is given the minute when it would be forgotten, just if it wouldn't
       }
 
       forgotten = time_forgotten(station, herd.name)
-      if forecast.finishing_time(station, herd.name) is some(at) and at <= forgotten {
+      if finishing.finishing_time(station, herd.name) is some(at) and at <= forgotten {
         expect warning is none
       } else {
         expect warning == calendar.format(forgotten)
