@@ -48,6 +48,8 @@ pub Line is Bytes
 
 pub fn Herd.is_watered(self) -> Bool { @drunk == @need }
 
+pub fn Herd.unordered(self) -> Int { @need - @ordered }
+
 pub fn Herd.has_booking(self) -> Bool { @is_booked and not @is_watered() }
 
 pub fn Herd.is_small(self) -> Bool { @need <= max_small_need }
