@@ -17,13 +17,6 @@ fn Herd.is_holding(self, now: Minute) -> Bool {
 // What bookings hold from the herd in that place. The herds ahead of a booking may drink before it,
 // so their orders are held too.
 pub fn Line.held_from(self, place: Size, now: Minute) -> Milliliters {
-  // It's the largest hold of the bookings that are ahead in line, or nothing if none of them holds.
-  claim every i in 0..place {
-    if @herds[i].holds_at(now) { result >= @held_for(i) }
-  }
-
-  claim (result > 0) == @herds[..place].any(herd => herd.holds_at(now))
-  claim result == 0 or any i in 0..place { @herds[i].holds_at(now) and result == @held_for(i) }
   claim result == @held_ahead_of(place, now)
 
   booking = @herds[..place].find_last_where(herd => herd.is_holding(now)) else return 0

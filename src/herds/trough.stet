@@ -37,8 +37,7 @@ pub fn Line.water(edit self, edit works: Waterworks, now: Minute) {
   claim if works.tank < old works.tank { works.tank >= reserve }
   claim works.well == old works.well
 
-  // **Only on order.** The tank sends nothing that the orders don't call for.
-  claim if works.tank < old works.tank { works.trough + @total_drunk() <= @total_ordered() }
+  // **Only on order.** The tank sends no more than is owed to the herds that are here.
   claim if works.tank < old works.tank {
     works.trough
       <= @herds.sum(herd => if herd.arrives <= now { herd.ordered - herd.drunk } else { 0 })
@@ -85,14 +84,14 @@ pub fn Line.water(edit self, edit works: Waterworks, now: Minute) {
   turn = @turn(first, works, now)
   held = @held_from(turn, now)
   due = @due_from(first, now)
-  prove due <= @herds[first..].sum(herd => herd.ordered - herd.drunk) <= @total_owed()
-  prove @total_owed() == @total_ordered() - @total_drunk()
   prove due >= min(@herds[turn].due(now), trough_capacity)
   prove @herds[..first].sum(herd => herd.due(now)) >= 0
   prove due <= @herds.sum(herd => herd.due(now))
   prove due <= @herds.sum(herd => if herd.arrives <= now { herd.ordered - herd.drunk } else { 0 })
   prove every booking in 0..turn {
     if @herds[booking].holds_at(now) { held > 0 and held >= @held_for(booking) }
+  } by {
+    holds_grow(self, booking + 1, turn, now)
   }
 
   _ = works.fill_trough(max(due - works.trough, 0), held)
