@@ -26,6 +26,7 @@ fn Line.due_from(self, first: Size, now: Minute) -> Int {
 // Runs the trough for a minute, in which the herd whose turn it is drinks what isn't held from it.
 // The trough is filled only as far as the orders of the herds that are here.
 pub fn Line.water(edit self, edit works: Waterworks, now: Minute) {
+  // The herds gain just what leaves the trough, and no order changes.
   claim works.total() + @total_drunk() == old works.total() + old @total_drunk()
   claim @total_ordered() == old @total_ordered()
   claim @continues(old self)
@@ -84,10 +85,16 @@ pub fn Line.water(edit self, edit works: Waterworks, now: Minute) {
   turn = @turn(first, works, now)
   held = @held_from(turn, now)
   due = @due_from(first, now)
+
+  // For "In turn": the trough is sent enough for the herd whose turn it is.
   prove due >= min(@herds[turn].due(now), trough_capacity)
+
+  // For "Only on order": what's due from `first` on is part of what's owed to the herds here.
   prove @herds[..first].sum(herd => herd.due(now)) >= 0
   prove due <= @herds.sum(herd => herd.due(now))
   prove due <= @herds.sum(herd => if herd.arrives <= now { herd.ordered - herd.drunk } else { 0 })
+
+  // For "Held": the last hold that's ahead of the drinker covers each earlier one.
   prove every booking in 0..turn {
     if @herds[booking].holds_at(now) { held > 0 and held >= @held_for(booking) }
   } by {
@@ -98,7 +105,6 @@ pub fn Line.water(edit self, edit works: Waterworks, now: Minute) {
   edit drinker = @herds[turn]
   drinker.drunk += works.drink(min(drinker.due(now), drinking_flow), held)
   drinker.idle_since = now
-  prove every i, herd in old @herds { i == turn or @herds[i].drunk == herd.drunk }
 }
 
 // ## Terms for claims

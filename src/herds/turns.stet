@@ -14,7 +14,7 @@ pub fn Line.gives_way(self, place: Size, to: Size) -> Bool {
 
 // Returns the place of the herd whose turn it is, given that of the first with water due. Nobody
 // gives way to a small herd that can't drink, or it could wait for ever on a booking that's waiting
-// for it. No less is held from the small herds behind it, so they can't drink either.
+// for it.
 fn Line.turn(self, first: Size, works: Waterworks, now: Minute) -> Size {
   proved require first < @herds.size and @herds[first].is_waiting(now)
   proved require every i in 0..first { not @herds[i].is_waiting(now) }
@@ -28,6 +28,7 @@ fn Line.turn(self, first: Size, works: Waterworks, now: Minute) -> Size {
     if @can_drink(i, works, now) { @can_drink(result, works, now) }
   }
 
+  // No less is held further back, so if the first herd can't drink, no herd can.
   prove every i in first..@herds.size {
     0 <= @held_ahead_of(first, now) <= @held_ahead_of(i, now)
   } by {
@@ -37,6 +38,8 @@ fn Line.turn(self, first: Size, works: Waterworks, now: Minute) -> Size {
   behind =
     @herds[first..].find_where(herd => herd.is_small() and herd.due(now) > 0) else return first
   small = first + behind
+
+  // Likewise, if the first small herd can't drink, no small herd can, so only that one is tried.
   prove every i in small..@herds.size {
     0 <= @held_ahead_of(small, now) <= @held_ahead_of(i, now)
   } by {
