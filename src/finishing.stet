@@ -57,7 +57,7 @@ pub fn finishing_time_if_booked(station: Station, need: Liters, arrival: Minute)
   }
 
   var trial = copy station
-  trial.line.book(newcomer, need, arrival)
+  trial.line.book(newcomer, need, arrival, number: 1)  // No forecast looks at the number.
   finishing_time(trial, newcomer)
 }
 

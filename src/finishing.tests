@@ -13,9 +13,15 @@ import ./waterworks { Recovery, liter }
 fn two_herds(take station: Station, journey: Int, tuya_needs: Liters) -> Station {
   bat_needs = Liters(each(900, 2500))
   is_bat_first = each(true, false)
-  if not is_bat_first { station.line.announce("tuya", tuya_needs, station.now) }
-  station.line.announce("bat", bat_needs, station.now + journey)
-  if is_bat_first { station.line.announce("tuya", tuya_needs, station.now) }
+  if not is_bat_first {
+    station.line.announce("tuya", tuya_needs, station.now, number: 1)
+  }
+
+  station.line.announce("bat", bat_needs, station.now + journey, number: 1)
+  if is_bat_first {
+    station.line.announce("tuya", tuya_needs, station.now, number: 1)
+  }
+
   station.line.order_fill("bat", bat_needs)
   station
 }
@@ -92,23 +98,23 @@ fn expect_done_when_told(station: Station) {
 
 test "a herd waits for its journey, and for the herds ahead of it" {
   var station = Station(0)
-  station.line.announce("bat", 900, hour)
-  station.line.announce("tuya", 300, hour)
+  station.line.announce("bat", 900, hour, number: 1)
+  station.line.announce("tuya", 300, hour, number: 1)
   expect finishing_time(station, "bat") == hour + 30
   expect finishing_time(station, "tuya") == hour + 40
 }
 
 test "an unmeasured well is counted on only for the water that stands in it" {
   var station = Station(0)
-  station.line.announce("bat", 4000, 0)
-  station.line.announce("tuya", 401, 0)
+  station.line.announce("bat", 4000, 0, number: 1)
+  station.line.announce("tuya", 401, 0, number: 1)
   expect finishing_time(station, "bat") is not none
   expect finishing_time(station, "tuya") is none
 }
 
 test "once the recovery is learned, an estimate for the same day is exact" {
   var station = station_at(10 * hour, 200)
-  station.line.announce("bat", 5500, station.now)
+  station.line.announce("bat", 5500, station.now, number: 1)
   expect finishing_time(station, "bat") == water(edit station, "bat", 5500, 200)
   expect station.now < day
 }
@@ -118,7 +124,7 @@ test "a slower well gives a later estimate, which is within a day of the truth" 
   for rate in [200, 100, 50] {
     recovery = Recovery(rate)
     var station = station_at(12 * hour, recovery)
-    station.line.announce("bat", 8000, station.now)
+    station.line.announce("bat", 8000, station.now, number: 1)
     estimate = finishing_time(station, "bat") else panic("it's within the horizon")
     expect estimate > previous
     expect 0 <= estimate - water(edit station, "bat", 8000, recovery) < day
@@ -128,8 +134,8 @@ test "a slower well gives a later estimate, which is within a day of the truth" 
 
 test "an estimate looks exactly six days ahead" {
   var station = Station(0)
-  station.line.announce("bat", 300, 6 * day - 10)
-  station.line.announce("tuya", 30, 6 * day)
+  station.line.announce("bat", 300, 6 * day - 10, number: 1)
+  station.line.announce("tuya", 30, 6 * day, number: 1)
   expect finishing_time(station, "bat") == 6 * day
   expect finishing_time(station, "tuya") is none
 }
@@ -146,13 +152,13 @@ test "the last of four large herds that are two days away may have no finishing 
 test "a day that hasn't dawned is taken to be overcast" {
   expect sun.sky(8 * day) is :clear and sun.sky(9 * day) is :overcast
   var station = Station(each(8 * day + 19 * hour + 30, 9 * day, 9 * day + 6 * hour))
-  station.line.announce("bat", 3500, station.now)
+  station.line.announce("bat", 3500, station.now, number: 1)
   expect finishing_time(station, "bat") == water(edit station, "bat", 3500, 0)
 }
 
 test "a herd that's alone at the well isn't late because the day is clear" {
   var station = station_at(22 * hour, 30)
-  station.line.announce("bat", 4900, station.now)
+  station.line.announce("bat", 4900, station.now, number: 1)
   estimate = finishing_time(station, "bat") else panic("it's within the horizon")
   expect water(edit station, "bat", 4900, 30) <= estimate
   expect sun.sky(station.now) is :clear
@@ -195,27 +201,27 @@ test "whatever the weather, a herd lacks at most one cycle of the pump at its fi
 
 test "a finishing time allows for a hold that starts on the way" {
   var station = station_at(22 * hour, 200)
-  station.line.book("bat", 4000, station.now + day + 30)
-  station.line.announce("tuya", 900, station.now)
-  station.line.announce("dorj", 101, station.now)
+  station.line.book("bat", 4000, station.now + day + 30, number: 1)
+  station.line.announce("tuya", 900, station.now, number: 1)
+  station.line.announce("dorj", 101, station.now, number: 1)
   expect finishing_time(station, "tuya") == station.now + 30
   expect finishing_time(station, "dorj") is some(at) and at > day + 6 * hour
 }
 
 test "a finishing time allows for a hold that ends on the way, and frees its last 120 L" {
   var station = Station(0)
-  station.line.book("bat", 1500, hour)
-  station.line.announce("tuya", 500, 0)
+  station.line.book("bat", 1500, hour, number: 1)
+  station.line.announce("tuya", 500, 0, number: 1)
   expect finishing_time(station, "tuya") == hour + 50 + 4
 }
 
 test "a finishing time doesn't count on a hold for water that another herd hasn't ordered" {
   var station = station_at(21 * hour, 200)
   arrival = station.now + 4 * hour
-  station.line.announce("tuya", 2000, arrival)
-  station.line.announce("dorj", 1500, station.now + each(0, 3, 6) * hour)
-  station.line.book("bat", 100, station.now + 20 * hour)
-  station.line.announce("nara", 4000, station.now)
+  station.line.announce("tuya", 2000, arrival, number: 1)
+  station.line.announce("dorj", 1500, station.now + each(0, 3, 6) * hour, number: 1)
+  station.line.book("bat", 100, station.now + 20 * hour, number: 1)
+  station.line.announce("nara", 4000, station.now, number: 1)
   if each(false, true) { station.line.order_fill("nara", 4000) }
   if each(false, true) { station.line.order_fill("tuya", 2000) }
   estimate = finishing_time(station, "tuya")
@@ -231,9 +237,15 @@ test "an estimate is for the worst time at which another herd could order" {
   arrival = station.now + 9 * hour
   bat_needs = Liters(each(300, 2000, 5000))
   is_bat_first = each(true, false)
-  if is_bat_first { station.line.announce("bat", bat_needs, station.now) }
-  station.line.announce("tuya", 4070, arrival)
-  if not is_bat_first { station.line.announce("bat", bat_needs, station.now) }
+  if is_bat_first {
+    station.line.announce("bat", bat_needs, station.now, number: 1)
+  }
+
+  station.line.announce("tuya", 4070, arrival, number: 1)
+  if not is_bat_first {
+    station.line.announce("bat", bat_needs, station.now, number: 1)
+  }
+
   station.line.order_fill("tuya", 4070)
   latest = worst_finish(station, "tuya", "bat", orders_before: arrival + 3 * hour)
 
@@ -245,9 +257,9 @@ test "an estimate is for the worst time at which another herd could order" {
 
 test "a herd's estimate allows for the others drinking early, while it's on its way" {
   var station = station_at(6 * hour + 42, 50)
-  station.line.announce("tuya", 681, 14 * hour + 39)
-  station.line.announce("bat", 2606, 10 * hour + 10)
-  station.line.announce("dorj", 3059, 13 * hour + 28)
+  station.line.announce("tuya", 681, 14 * hour + 39, number: 1)
+  station.line.announce("bat", 2606, 10 * hour + 10, number: 1)
+  station.line.announce("dorj", 3059, 13 * hour + 28, number: 1)
   estimate = finishing_time(station, "tuya")
   station.line.order_everything()
   expect estimate == finishing_time(station, "tuya")
@@ -273,10 +285,10 @@ test "a rider's finishing time allows for a flock that orders just in time to dr
   (flock, rider) = each((0, 1), (1, 0))
   for place in 0..2 {
     if place == flock {
-      station.line.announce("bat", Liters(each(2000, 4800)), station.now)
+      station.line.announce("bat", Liters(each(2000, 4800)), station.now, number: 1)
     }
 
-    if place == rider { station.line.book("tuya", 70, 23 * hour) }
+    if place == rider { station.line.book("tuya", 70, 23 * hour, number: 1) }
   }
 
   expect finishing_time(station, "tuya") == worst_finish(station, "tuya", "bat", orders_before: day)
@@ -284,17 +296,17 @@ test "a rider's finishing time allows for a flock that orders just in time to dr
 
 test "a flock's finishing time allows for a rider who orders once it has begun" {
   var station = Station(0)
-  station.line.book("bat", 900, hour)
-  station.line.announce("tuya", 70, each(0, hour + 10))
+  station.line.book("bat", 900, hour, number: 1)
+  station.line.announce("tuya", 70, each(0, hour + 10), number: 1)
   expect finishing_time(station, "bat") == hour + 33
   expect worst_finish(station, "bat", "tuya", orders_before: 2 * hour) == hour + 33
 }
 
 test "a flock's finishing time allows for a rider who drinks before its own order is held" {
   var station = Station(0)
-  station.line.announce("bat", 1950, hour)
-  station.line.book("dorj", 200, 20 * hour)
-  station.line.announce("tuya", 70, 0)
+  station.line.announce("bat", 1950, hour, number: 1)
+  station.line.book("dorj", 200, 20 * hour, number: 1)
+  station.line.announce("tuya", 70, 0, number: 1)
   estimate = finishing_time(station, "bat")
 
   station.line.order_fill("tuya", 70)
@@ -307,10 +319,10 @@ test "a flock's finishing time allows for a rider who drinks before its own orde
 test "a rider's finishing time allows for a late order that a booking ahead of her holds" {
   var station = station_at(13 * hour, 200)
   arrival = 23 * hour
-  station.line.announce("dorj", 2000, station.now)
-  station.line.book("bat", 1000, arrival + 6 * hour)
-  station.line.announce("nara", 1500, station.now)
-  station.line.book("tuya", 70, arrival)
+  station.line.announce("dorj", 2000, station.now, number: 1)
+  station.line.book("bat", 1000, arrival + 6 * hour, number: 1)
+  station.line.announce("nara", 1500, station.now, number: 1)
+  station.line.book("tuya", 70, arrival, number: 1)
   estimate = finishing_time(station, "tuya")
 
   station.run_until(arrival - hour, 200)
@@ -321,9 +333,9 @@ test "a rider's finishing time allows for a late order that a booking ahead of h
 
 test "a rider's finishing time doesn't count on a hold for water that a flock hasn't ordered" {
   var station = Station(0)
-  station.line.announce("bat", 1000, 0)
-  station.line.book("tuya", 70, 4 * hour)
-  station.line.announce("nara", 3000, 0)
+  station.line.announce("bat", 1000, 0, number: 1)
+  station.line.book("tuya", 70, 4 * hour, number: 1)
+  station.line.announce("nara", 3000, 0, number: 1)
   station.line.order_fill("nara", 3000)
   estimate = finishing_time(station, "tuya")
 

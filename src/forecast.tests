@@ -7,11 +7,11 @@ import ./trials { MinuteOfDay, Need, Visitors, station_with }
 // What a new station says at noon on its first day, about the days that follow.
 fn estimates_on(date: Int) -> (Int, Int?) {
   var station = Station(date * day)
-  station.line.announce("bat", 3000, station.now)
+  station.line.announce("bat", 3000, station.now, number: 1)
   station.line.order_fill("bat", 3000)
   station.run_until(station.now + 12 * hour, 200)
   offer = spare_liters_at(station, (date + 1) * day + 11 * hour)
-  station.line.announce("tuya", 9000, station.now)
+  station.line.announce("tuya", 9000, station.now, number: 1)
   (offer, finishing_time(station, "tuya").map(at => at - station.now))
 }
 
@@ -42,6 +42,6 @@ test "asking agrees with booking, and with asking for an offer at every minute" 
   expect first_with_enough(station, need, arrival, end) == if first <= end { first } else { none }
 
   asked = finishing_time_if_booked(station, need, arrival)
-  station.line.book("bat", need, arrival)
+  station.line.book("bat", need, arrival, number: 1)
   expect asked == finishing_time(station, "bat")
 }

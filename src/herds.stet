@@ -57,7 +57,8 @@ fn Line.join(edit self, take newcomer: Herd) fails Refusal {
   @herds.push(newcomer)
 }
 
-pub fn Line.announce(edit self, name: Name, need: Liters, arrives: Minute, number: Int = 0)
+// In this and `book`, `number` is that of the herder's message.
+pub fn Line.announce(edit self, name: Name, need: Liters, arrives: Minute, number: Int)
     fails Refusal {
   claim every herd in old @herds { herd.is_watered() or @herds.has(herd) }
   claim @total_owed() <= old @total_owed()
@@ -66,7 +67,7 @@ pub fn Line.announce(edit self, name: Name, need: Liters, arrives: Minute, numbe
 }
 
 // Announces a herd and orders all its water, in one step.
-pub fn Line.book(edit self, name: Name, liters: Liters, arrives: Minute, number: Int = 0)
+pub fn Line.book(edit self, name: Name, liters: Liters, arrives: Minute, number: Int)
     fails Refusal {
   need = liters * liter
   @join(Herd { name, arrives, need, ordered: need, is_booked: true, number, idle_since: arrives })

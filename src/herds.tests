@@ -4,8 +4,8 @@ fn Line.liters_drunk(self) -> List<Int> { @herds.map(herd => herd.drunk / liter)
 
 test "herds drink in turn, and one that's away or has ordered nothing holds nobody up" {
   var line = Line(), works = Waterworks()
-  line.announce("away", 100, 60)
-  for name in ["silent", "first", "second"] { line.announce(name, 100, 0) }
+  line.announce("away", 100, 60, number: 1)
+  for name in ["silent", "first", "second"] { line.announce(name, 100, 0, number: 1) }
   for name in ["second", "first", "away"] { line.order_fill(name, 60) }
 
   for now in 0..3 { line.water(edit works, now) }
@@ -20,28 +20,28 @@ test "herds drink in turn, and one that's away or has ordered nothing holds nobo
 
 test "a herd can order only what it needs, and may return once it's watered" {
   var line = Line(), works = Waterworks()
-  line.announce("bat", 30, 0)
+  line.announce("bat", 30, 0, number: 1)
   line.order_fill("bat", 20)
   expect line.order_fill("bat", 11) fails :more_than_needed
   line.order_fill("bat", 10)
-  expect line.announce("bat", 50, 0) fails :already_announced
+  expect line.announce("bat", 50, 0, number: 1) fails :already_announced
 
   line.water(edit works, 0)
-  line.announce("bat", 50, 1)
+  line.announce("bat", 50, 1, number: 1)
   expect line.liters_drunk() == [0]
 }
 
 test "the line has a limit" {
   var line = Line()
-  for i in 0..max_herds { line.announce("herd-{i}", 1, 0) }
-  expect line.announce("late", 1, 0) fails :line_full
-  expect line.book("late", 1, 0) fails :line_full
+  for i in 0..max_herds { line.announce("herd-{i}", 1, 0, number: 1) }
+  expect line.announce("late", 1, 0, number: 1) fails :line_full
+  expect line.book("late", 1, 0, number: 1) fails :line_full
 }
 
 test "water that a herd leaves in the trough goes to the next one" {
   var line = Line(), works = Waterworks()
   for name in ["bat", "tuya"] {
-    line.announce(name, 100, 0)
+    line.announce(name, 100, 0, number: 1)
     line.order_fill(name, 100)
   }
 
@@ -55,7 +55,7 @@ test "water that a herd leaves in the trough goes to the next one" {
 
 test "a herd is forgotten a day after it arrived or last drank, unless it's owed water" {
   var line = Line(), works = Waterworks()
-  for name in ["absent", "watered", "owed"] { line.announce(name, 30, 10) }
+  for name in ["absent", "watered", "owed"] { line.announce(name, 30, 10, number: 1) }
   for name in ["watered", "owed"] { line.order_fill(name, 30) }
   line.water(edit works, 20)
 
@@ -67,9 +67,9 @@ test "a herd is forgotten a day after it arrived or last drank, unless it's owed
 
 test "a herd ahead of every booking may empty the trough, though the tank is below the reserve" {
   var line = Line(), works = Waterworks()
-  line.announce("dorj", 40, 0)
+  line.announce("dorj", 40, 0, number: 1)
   line.order_fill("dorj", 40)
-  if each(false, true) { line.book("bat", 100, 60) }
+  if each(false, true) { line.book("bat", 100, 60, number: 1) }
   _ = works.fill_trough(40 * liter)
   _ = works.draw_for_household(works.tank - 400 * liter)
 
@@ -80,8 +80,8 @@ test "a herd ahead of every booking may empty the trough, though the tank is bel
 test "water that's already in the trough is held too" {
   var line = Line(), works = Waterworks()
   for _ in 0..10 { _ = works.fill_trough(40 * liter) }
-  line.book("bat", 1800, 60)
-  line.book("tuya", 400, 0)
+  line.book("bat", 1800, 60, number: 1)
+  line.book("tuya", 400, 0, number: 1)
 
   for now in 0..60 { line.water(edit works, now) }
   expect line.liters_drunk() == [0, 80] and works.trough == 320 * liter
@@ -89,12 +89,12 @@ test "water that's already in the trough is held too" {
 
 test "a small herd goes first by its whole need, and not by what it has ordered or has left" {
   var line = Line(), works = Waterworks()
-  line.announce("bat", 1000, 0)
-  line.announce("dorj", 101, 0)
+  line.announce("bat", 1000, 0, number: 1)
+  line.announce("dorj", 101, 0, number: 1)
   line.order_fill("dorj", 90)
   for now in 0..3 { line.water(edit works, now) }
 
-  line.announce("tuya", 100, 0)
+  line.announce("tuya", 100, 0, number: 1)
   for name in ["bat", "dorj", "tuya"] { line.order_fill(name, 11) }
   line.water(edit works, 3)
   expect line.liters_drunk() == [0, 90, 11]
@@ -105,9 +105,14 @@ test "a small herd goes first by its whole need, and not by what it has ordered 
 test "a small herd may empty the trough below the reserve, unless a booking is ahead of it" {
   var line = Line(), works = Waterworks()
   is_booked = each(false, true)
-  if is_booked { line.book("bat", 500, 0) } else { line.announce("bat", 500, 0) }
+  if is_booked {
+    line.book("bat", 500, 0, number: 1)
+  } else {
+    line.announce("bat", 500, 0, number: 1)
+  }
+
   line.order_everything()
-  line.book("tuya", 70, 0)
+  line.book("tuya", 70, 0, number: 1)
   _ = works.fill_trough(40 * liter)
   _ = works.draw_for_household(works.tank - 400 * liter)
 
@@ -162,8 +167,8 @@ test "the trough agrees with a slow model, through busy days of bookings, fills 
     arrives = now + dice.below(3) * dice.below(day)
     {
       match dice.below(400) {
-        0 => line.book(name, liters, arrives)
-        1..=2 => line.announce(name, liters, arrives)
+        0 => line.book(name, liters, arrives, number: 1)
+        1..=2 => line.announce(name, liters, arrives, number: 1)
         3..=9 => line.order_fill(name, liters)
         10 => line.leave(name)
         11..=15 => { _ = works.draw_for_household(40 * liter) }

@@ -13,15 +13,15 @@ test "the water on offer grows with the sun, and leaves out what others will dri
   expect spare_liters_at(station, 0) == 2500 - 500 - 40
   expect spare_liters_at(station, 18 * hour) == 2500 + 2400 - 2 * 40 - 500 - 40
 
-  station.line.announce("bat", 900, hour)
+  station.line.announce("bat", 900, hour, number: 1)
   expect spare_liters_at(station, each(0, hour + 10, 2 * hour)) == 1060
-  station.line.announce("tuya", 1100, day)
+  station.line.announce("tuya", 1100, day, number: 1)
   expect spare_liters_at(station, 0) == 0
 }
 
 test "an offer sets aside a booked herd's need and its hold's 120 L, and no more" {
   var station = Station(0)
-  station.line.book("bat", 900, each(hour, 2 * day))
+  station.line.book("bat", 900, each(hour, 2 * day), number: 1)
   expect spare_liters_at(station, 0) == 940
 }
 
@@ -33,7 +33,7 @@ test "what's on offer now can be drunk without a pause, even if the well stops r
 ) {
   var station = station_at(time, recovery)
   offer = Liters(spare_liters_at(station, time))
-  station.line.announce("bat", offer, time)
+  station.line.announce("bat", offer, time, number: 1)
   expect water(edit station, "bat", offer, 0) == time + offer.ceil_div(30)
 }
 
@@ -47,7 +47,7 @@ test "an offer holds to within one cycle of the pump, whenever a herd in line or
 ) {
   var station = Station(date * day)
   station.run_until(station.now + time, recovery)
-  station.line.announce("bat", need, station.now)
+  station.line.announce("bat", need, station.now, number: 1)
   arrival = station.now + journey
   offer = spare_liters_at(station, arrival)
 
@@ -67,7 +67,7 @@ test "if the forecast comes true, a herd that takes the offer waits only while o
 
   var ahead = Forecast(station, always(:overcast))
   ahead.run_until(arrival)
-  ahead.station.line.book("bat", offer, arrival)
+  ahead.station.line.book("bat", offer, arrival, number: 1)
   if each(false, true) { ahead.station.line.order_everything() }
   var lacking = offer * liter
   while lacking > 0 {

@@ -15,7 +15,7 @@ test "a herd is given the minute when it would be forgotten, just if it wouldn't
   for i in 0..6 {
     name = Name("herd-{i}")
     need = Liters(1 + dice.below([500, max_liters][dice.below(2)]))
-    station.line.announce(name, need, station.now + dice.below(2) * dice.below(2 * day))
+    station.line.announce(name, need, station.now + dice.below(2) * dice.below(2 * day), number: 1)
     if Liters.of(need * dice.below(3) / 2) is some(fill) { station.line.order_fill(name, fill) }
   }
 
@@ -41,7 +41,7 @@ test "a herd is given the minute when it would be forgotten, just if it wouldn't
 
 test "a herd that would be done in the very minute when it's forgotten isn't warned" {
   var station = Station(0)
-  station.line.announce("tuya", 300, 0)
+  station.line.announce("tuya", 300, 0, number: 1)
   station.run_until(day - 10, 200)
   expect when(station, "tuya").ends_with("done about Fri 00:00 if all is ordered")
   station.run_until(day - 9, 200)

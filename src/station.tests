@@ -31,7 +31,7 @@ test "any well's recovery is learned to within a liter an hour by the first dusk
 
 test "the estimate follows a well that slows down while it's in use" {
   var station = Station(0)
-  station.line.announce("bat", 20_000, 0)
+  station.line.announce("bat", 20_000, 0, number: 1)
   station.line.order_fill("bat", 20_000)
   station.run_until(day, 300)
   expect station.learner.recovery() == 300
@@ -52,7 +52,7 @@ test "however much or little a well is used, its learned recovery doesn't drift"
     var station = Station(0)
     for days in 1..=60 {
       if daily_liters > 0 and station.line.thirst() == 0 {
-        station.line.announce("bat", herds.Liters(daily_liters), station.now + 9 * hour)
+        station.line.announce("bat", herds.Liters(daily_liters), station.now + 9 * hour, number: 1)
         station.line.order_everything()
       }
 

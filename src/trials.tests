@@ -42,9 +42,9 @@ pub fn station_with(visitors: Visitors, time: MinuteOfDay) -> Station {
   for i, visitor in visitors {
     name = Name("herd-{i}")
     if visitor.visit is :booked {
-      station.line.book(name, visitor.need, station.now + visitor.journey)
+      station.line.book(name, visitor.need, station.now + visitor.journey, number: 1)
     } else {
-      station.line.announce(name, visitor.need, station.now + visitor.journey)
+      station.line.announce(name, visitor.need, station.now + visitor.journey, number: 1)
       if visitor.visit is :ordered { station.line.order_fill(name, visitor.need) }
     }
   }
