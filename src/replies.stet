@@ -21,12 +21,13 @@ pub fn unreadable(problem: Unreadable) -> Text? {
   }
 }
 
-table explain(refusal: Refusal) -> Str {
-  :already_announced => "your herd is already in line"
-  :line_full         => "too many herds are in line"
-  :no_herd           => "announce your herd first"
-  :more_than_needed  => "that's more than your herd still needs"
-  :older_than_herd   => "that number is older than your herd"
+// What's wrong, and what the sender of an order should do about its number.
+table explain(refusal: Refusal) -> (Str, Str) {
+  :already_announced => ("your herd is already in line", "use a new number next")
+  :line_full         => ("too many herds are in line", "use a new number next")
+  :no_herd           => ("announce your herd first", "use a new number next")
+  :more_than_needed  => ("that's more than your herd still needs", "use a new number next")
+  :older_than_herd   => ("that number is older than your herd", "use a higher number next")
 }
 
 fn no_estimate(station: Station) -> Text {
@@ -64,8 +65,8 @@ pub fn order(station: Station, order: Order, outcome: Outcome) -> Text {
     :accepted => "OK {subject} {progress(station, order.name)}"
     :already_accepted => "SEEN {subject} {progress(station, order.name)}"
     :refused(reason) => {
-      next = if reason is :older_than_herd { "higher" } else { "new" }
-      "NO {subject} {explain(reason)}; use a {next} number next"
+      (problem, advice) = explain(reason)
+      "NO {subject} {problem}; {advice}"
     }
     :number_used => "NO {subject} was another message; use a new number next"
   }
@@ -85,7 +86,8 @@ pub fn water(station: Station, journey: Journey) -> Text {
 pub fn ask(station: Station, need: Liters, journey: Journey) -> Text {
   arrival = station.now + journey
   finish = finishing.finishing_time_if_booked(station, need, arrival) catch reason {
-    return "NO {explain(reason)}"
+    (problem, _) = explain(reason)
+    return "NO {problem}"
   }
 
   done =
