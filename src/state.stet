@@ -2,7 +2,7 @@
 import server/saved_state
 import server/store
 import ./calendar { Minute }
-import ./herds { Line, Name, Refusal }
+import ./herds { Herd, Line, Liters, Name, Refusal }
 import ./protocol { Action, Order }
 import ./station { Station }
 import ./waterworks { Recovery }
@@ -54,78 +54,44 @@ spec fn State.has_accepted(self, order: Order) -> Bool {
     and receipt.refusal is none
 }
 
+// The fill is no older than the herd, which has that much left to order.
+spec fn takes_fill(herd: Herd, number: Int, liters: Liters) -> Bool {
+  number >= herd.number and herd.ordered + liters * 1000 <= herd.need
+}
+
+spec fn is_new_booking(herd: Herd, name: Name, liters: Liters, arrives: Minute) -> Bool {
+  herd.name == name
+    and herd.is_booked
+    and herd.arrives == arrives
+    and herd.need == liters * 1000
+    and herd.ordered == herd.need
+    and herd.drunk == 0
+}
+
 pub fn State.submit(edit self, order: Order) -> Outcome {
   spec was_seen = (old @receipts).has((order.name, order.number))
+  spec old_herd = (old @station.line).herd(order.name)
 
+  // ## Copies
   // **Only once.** Every order leaves a receipt, and one that has a receipt changes nothing.
   claim @receipts.has((order.name, order.number))
   claim if was_seen { @station == old @station and result is not :accepted }
 
-  // An accepted fill orders exactly its liters, and a refused order does nothing.
-  claim if result is :accepted and order.action is :fill(liters) {
-    @station.line.total_ordered() == old @station.line.total_ordered() + liters * 1000
-  }
+  // **A true answer.** A copy is told that it was accepted before just when that very order was.
+  claim if not was_seen { @has_accepted(order) == (result is :accepted) }
+  claim (result is :already_accepted) == old @has_accepted(order)
 
+  // ## Any order
+  // A refused one does nothing.
   claim result is :accepted or @station == old @station
 
-  // A new fill is accepted just when it's no older than its herd, which has that much left to
-  // order. It goes to that herd.
-  claim if not was_seen and order.action is :fill(liters) {
-    if (old @station.line).herd(order.name) is some(herd)
-        and order.number >= herd.number
-        and herd.ordered + liters * 1000 <= herd.need {
-      result is :accepted
-        and @station.line.herd(order.name)?.ordered == herd.ordered + liters * 1000
-    } else {
-      result is :refused(_)
-    }
-  }
-
-  // A new leaving is accepted just when it's no older than its herd.
-  claim if not was_seen and order.action is :leave {
-    (result is :accepted)
-      == ((old @station.line).herd(order.name) is some(herd) and order.number >= herd.number)
-  }
-
-  // A new booking is accepted just when there's room for its herd, and its name is free.
-  claim if not was_seen and order.action is :book(_, _) {
-    (result is :accepted) == (old @station.line).has_room_for(order.name)
-  }
-
-  // It joins the end of the line, and orders exactly its liters.
-  claim if result is :accepted and order.action is :book(liters, journey) {
-    @station.line.herds.last() is some(herd)
-      and herd.name == order.name
-      and herd.is_booked
-      and herd.arrives == @station.now + journey
-      and herd.need == liters * 1000
-      and herd.ordered == herd.need
-      and herd.drunk == 0
-  }
-
-  // **One visit at a time.** A herd has the number of the order that put it in line, and no fill or
-  // leaving with a lower one changes anything.
-  claim if @station.line.herd(order.name) is some(herd) {
-    if result is :accepted and order.action is :announce(_, _) | :book(_, _) {
-      herd.number == order.number
-    } else {
-      (old @station.line).herd(order.name)?.number == herd.number
-    }
-  }
-
-  claim if order.action is :fill(_) | :leave {
-    every herd in old @station.line.herds {
-      if herd.name == order.name and order.number < herd.number { @station == old @station }
-    }
-  }
-
-  // No order moves another herd in the line, or touches its booking.
+  // No order moves any water, or touches another herd or its place in line.
+  claim @station.works == old @station.works
   claim @station.line.without(order.name) == (old @station.line).without(order.name)
 
-  // Nothing but a fill or a booking orders water, and no order moves any.
+  // Nothing but a fill or a booking orders water.
   claim order.action is :fill(_) | :book(_, _)
     or @station.line.total_owed() <= old @station.line.total_owed()
-  claim @station.works == old @station.works
 
   // **No fill is lost.** A herd that's owed water keeps its orders, unless it leaves.
   claim every herd in old @station.line.herds {
@@ -136,9 +102,55 @@ pub fn State.submit(edit self, order: Order) -> Outcome {
     }
   }
 
-  // **A true answer.** A copy is told that it was accepted before just when that very order was.
-  claim if not was_seen { @has_accepted(order) == (result is :accepted) }
-  claim (result is :already_accepted) == old @has_accepted(order)
+  // ## A herd's number
+  // **One visit at a time.** A herd has the number of the order that put it in line, and no fill or
+  // leaving with a lower one changes anything.
+  claim if @station.line.herd(order.name) is some(herd) {
+    if result is :accepted and order.action is :announce(_, _) | :book(_, _) {
+      herd.number == order.number
+    } else {
+      old_herd?.number == herd.number
+    }
+  }
+
+  claim if order.action is :fill(_) | :leave {
+    every herd in old @station.line.herds {
+      if herd.name == order.name and order.number < herd.number { @station == old @station }
+    }
+  }
+
+  // ## Fills
+  // A new one is accepted just when its herd takes it. It orders exactly its liters, for that herd.
+  claim if not was_seen and order.action is :fill(liters) {
+    if old_herd is some(herd) and takes_fill(herd, order.number, liters) {
+      result is :accepted
+        and @station.line.herd(order.name)?.ordered == herd.ordered + liters * 1000
+    } else {
+      result is :refused(_)
+    }
+  }
+
+  claim if result is :accepted and order.action is :fill(liters) {
+    @station.line.total_ordered() == old @station.line.total_ordered() + liters * 1000
+  }
+
+  // ## Bookings
+  // A new one is accepted just when there's room for its herd, and its name is free.
+  claim if not was_seen and order.action is :book(_, _) {
+    (result is :accepted) == (old @station.line).has_room_for(order.name)
+  }
+
+  // It joins the end of the line, and orders exactly its liters.
+  claim if result is :accepted and order.action is :book(liters, journey) {
+    @station.line.herds.last() is some(herd)
+      and is_new_booking(herd, order.name, liters, @station.now + journey)
+  }
+
+  // ## Leavings
+  // A new one is accepted just when it's no older than its herd.
+  claim if not was_seen and order.action is :leave {
+    (result is :accepted) == (old_herd is some(herd) and order.number >= herd.number)
+  }
 
   if @receipts.get((order.name, order.number)) is some(receipt) {
     if receipt.action != order.action { return :number_used }
