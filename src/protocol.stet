@@ -43,13 +43,13 @@ pub fn parse(datagram: [u8]) -> Request fails Unreadable {
 // Returns none if the words don't have the shape that the verb takes.
 fn parse_arguments(verb: Verb, words: [Str]) -> Request? fails Unreadable {
   match (verb, words) {
-    (:herd, [name, number, _, _, ..]) => {
-      (counts, journey) = try split_journey(words[2..])
-      parse_order(name, number, :announce(try parse_need(counts), journey))
+    (:herd, [name, number, ..]) => {
+      (need, journey) = try parse_herd(words[2..])
+      parse_order(name, number, :announce(need, journey))
     }
-    (:book, [name, number, _, _, ..]) => {
-      (counts, journey) = try split_journey(words[2..])
-      parse_order(name, number, :book(try parse_need(counts), journey))
+    (:book, [name, number, ..]) => {
+      (need, journey) = try parse_herd(words[2..])
+      parse_order(name, number, :book(need, journey))
     }
     (:fill, [name, number, amount]) => {
       liters =
@@ -62,9 +62,9 @@ fn parse_arguments(verb: Verb, words: [Str]) -> Request? fails Unreadable {
       (rest, journey) = try split_journey(words)
       if rest.is_empty() { :water(journey) } else { none }
     }
-    (:ask, [_, _, ..]) => {
-      (counts, journey) = try split_journey(words)
-      :ask(try parse_need(counts), journey)
+    (:ask, _) => {
+      (need, journey) = try parse_herd(words)
+      :ask(need, journey)
     }
     (:status, []) => :status
     else => none
@@ -89,6 +89,13 @@ fn parse_name(word: Str) -> Name fails Unreadable {
 fn extends_letter(c: Char) -> Bool {
   unicode.category(c) is :nonspacing_mark | :spacing_mark | :enclosing_mark
     or c is '\u{200c}' | '\u{200d}' | '\u{180e}'
+}
+
+// Reads words such as "120 sheep 8 horses in 3h", as the herd's need and journey.
+fn parse_herd(words: [Str]) -> (Liters, Journey)? fails Unreadable {
+  if words.is_empty() { return none }
+  (counts, journey) = try split_journey(words)
+  (try parse_need(counts), journey)
 }
 
 // Reads words such as "120 sheep 8 horses", and returns what those animals drink.
