@@ -30,23 +30,25 @@ table explain(refusal: Refusal) -> (Str, Str) {
   :older_than_herd   => ("that number is older than your herd", "use a higher number next")
 }
 
-fn no_estimate(station: Station) -> Text {
+// Words a finishing time and the condition that it rests on, or says why there's none.
+fn done_about(station: Station, finish: calendar.Minute?, condition: Str) -> Text {
+  if finish is some(at) { return "done about {calendar.format(at)}{condition}" }
   if station.learner.recovery() is none { return "no estimate until the well is measured" }
   "may take over {finishing.horizon_days} days"
+}
+
+// This is empty unless the herd could be forgotten before it's done.
+fn warning(herd: Herd, finish: calendar.Minute?) -> Text {
+  deadline = herd.forgotten_at() else return ""
+  if finish is some(at) and at <= deadline { return "" }
+  ", order before {calendar.format(deadline)}"
 }
 
 fn estimate(station: Station, herd: Herd) -> Text {
   if herd.is_watered() { return "all watered" }
   finish = finishing.finishing_time(station, herd.name)
-  done = match finish {
-    some(at) if herd.ordered < herd.need => "done about {calendar.format(at)} if all is ordered"
-    some(at) => "done about {calendar.format(at)}"
-    none => no_estimate(station)
-  }
-
-  deadline = herd.forgotten_at() else return done
-  if finish is some(at) and at <= deadline { return done }
-  "{done}, order before {calendar.format(deadline)}"
+  condition = if herd.unordered() > 0 { " if all is ordered" } else { "" }
+  "{done_about(station, finish, condition)}{warning(herd, finish)}"
 }
 
 fn progress(station: Station, name: Name) -> Text {
@@ -90,8 +92,7 @@ pub fn ask(station: Station, need: Liters, journey: Journey) -> Text {
     return "NO {problem}"
   }
 
-  done =
-    finish.map(at => "done about {calendar.format(at)} if booked now") else no_estimate(station)
+  done = done_about(station, finish, " if booked now")
   enough = offers.first_with_enough(station, need, arrival, station.now + protocol.max_journey)
   spare = enough.map(at => ", enough to spare at {calendar.format(at)}") else ""
   "OK need {need}L, {done}{spare}"
