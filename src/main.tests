@@ -13,9 +13,24 @@ const before_dawn = Moment.from_seconds(1_811_797_200)
 // 21:00 on the Monday before, when the sun has set.
 const after_dusk = before_dawn - 8h
 
-fn with_server(speed: Str = "1", recovery: Str = "200", at: Moment = before_dawn, scenario: fn()) {
-  settings = ["--listen", "127.0.0.1:8090", "--speed", speed, "--recovery", recovery]
+// `saved` is the files that the data folder starts with.
+fn with_server(
+  speed: Int = 1,
+  recovery: Int = 200,
+  at: Moment = before_dawn,
+  saved: [(Str, [u8])] = [],
+  scenario: fn(),
+) {
+  settings: List<Text> = [
+    "--listen",
+    "127.0.0.1:8090",
+    "--speed",
+    "{speed}",
+    "--recovery",
+    "{recovery}",
+  ]
   scenarios.run(main, autostart: false, settings: settings, () => {
+    for (name, contents) in saved { scenarios.write_file("data/{name}", contents) }
     move_clock(at - Clock.now())
     start([])
     scenario()
@@ -30,6 +45,18 @@ fn exchange(message: Str, phone: Str = "phone") -> Text {
 
 // Returns the reply without its newline.
 fn send(message: Str, phone: Str = "phone") -> Text { exchange(message, phone).trim_end() }
+
+// Sends each order in turn, and expects it to be accepted.
+fn send_orders(orders: [Str]) {
+  for order in orders { expect send(order).starts_with("OK") }
+}
+
+// Loses whatever wasn't saved, and starts the server again.
+fn cut_power(lasting: Duration = 0s) {
+  power_loss()
+  move_clock(lasting)
+  start([])
+}
 
 // Reads a time such as "Tue 07:28".
 fn minute_of_week(time: Str) -> Int? {
@@ -50,8 +77,7 @@ fn wait_until(time: Str, speed: Int = 1) {
 test "a herd is announced once, and is remembered after a power cut" {
   with_server(() => {
     expect send("HERD bat #1 100 sheep").starts_with("OK bat #1 need 500L")
-    power_loss()
-    start([])
+    cut_power()
     expect send("HERD bat #1 100 sheep").starts_with("SEEN bat #1 need 500L")
     expect send("HERD bat #1 9 goats") == "NO bat #1 was another message; use a new number next"
     expect send("HERD bat #2 9 goats")
@@ -78,7 +104,7 @@ test "the server stops cleanly when it's told to" {
 }
 
 test "the pump starts when the sun is up" {
-  with_server(speed: "60", () => {
+  with_server(speed: 60, () => {
     expect send("STATUS")
       == "OK Tue 05:00 sun 0%, pump off (no sun), well 300cm, tank 2500L, trough 0L, recovery not known yet"
     wait(3m)
@@ -89,19 +115,16 @@ test "the pump starts when the sun is up" {
 
 test "the well lives through the hours that the server was down" {
   with_server(() => {
-    power_loss()
-    move_clock(3h)
-    start([])
+    cut_power(lasting: 3h)
     expect send("STATUS")
       == "OK Tue 08:00 sun 48%, pump on, well 246cm, tank 3017L, trough 0L, recovery not known yet"
   })
 }
 
 test "a well that ran ahead of real time resumes where it was saved" {
-  with_server(speed: "60", () => {
+  with_server(speed: 60, () => {
     wait(65s)
-    power_loss()
-    start([])
+    cut_power()
     expect send("STATUS").starts_with("OK Tue 06:00")
   })
 }
@@ -113,8 +136,8 @@ fn expect_delivered(liters: Int) {
 }
 
 test "copies of a fill that arrive together deliver it once" {
-  with_server(speed: "60", () => {
-    _ = send("HERD bat #1 100 sheep")
+  with_server(speed: 60, () => {
+    send_orders(["HERD bat #1 100 sheep"])
     replies = simulate(only: [], () => tasks.map_index(3, i => send("FILL bat #2 90", "phone-{i}")))
     expect replies.count(reply => reply.starts_with("OK bat #2")) == 1
     expect replies.count(reply => reply.starts_with("SEEN bat #2")) == 2
@@ -124,8 +147,8 @@ test "copies of a fill that arrive together deliver it once" {
 }
 
 test "different fills that arrive together can't add up to more than the herd needs" {
-  with_server(speed: "60", () => {
-    _ = send("HERD bat #1 40 sheep")
+  with_server(speed: 60, () => {
+    send_orders(["HERD bat #1 40 sheep"])
     replies =
       simulate(only: [], () => tasks.map_index(3, i => send("FILL bat #{i + 2} 90", "phone-{i}")))
     expect replies.count(reply => reply.starts_with("OK")) == 2
@@ -136,7 +159,7 @@ test "different fills that arrive together can't add up to more than the herd ne
 
 test "whatever fails, a confirmed fill is kept, and a repeated one is delivered once" {
   with_server(() => {
-    _ = send("HERD bat #1 100 sheep")
+    send_orders(["HERD bat #1 100 sheep"])
 
     // This phone isn't used again, since the network may leave a second reply waiting for it.
     first = simulate(() => send("FILL bat #2 90", "first phone"))
@@ -146,9 +169,7 @@ test "whatever fails, a confirmed fill is kept, and a repeated one is delivered 
     second = send("FILL bat #2 90", "another phone")
     expect second.starts_with("SEEN") or (second.starts_with("OK") and not first.starts_with("OK"))
 
-    power_loss()
-    move_clock(15m)
-    start([])
+    cut_power(lasting: 15m)
     expect send("FILL bat #2 90").starts_with("SEEN")
     expect_delivered(90)
   })
@@ -156,10 +177,9 @@ test "whatever fails, a confirmed fill is kept, and a repeated one is delivered 
 
 test "a copy isn't confirmed while the original could still be lost" {
   with_server(() => {
-    _ = send("HERD bat #1 100 sheep")
+    send_orders(["HERD bat #1 100 sheep"])
     replies = simulate(() => tasks.map_index(2, i => send("FILL bat #2 90", "phone-{i}")))
-    power_loss()
-    start([])
+    cut_power()
     if replies.any(reply => reply.starts_with("OK") or reply.starts_with("SEEN")) {
       expect send("WHEN bat").contains("ordered 90L")
     }
@@ -168,7 +188,7 @@ test "a copy isn't confirmed while the original could still be lost" {
 
 test "with a full disk, orders wait and questions are still answered" {
   with_server(() => {
-    _ = send("HERD bat #1 100 sheep")
+    send_orders(["HERD bat #1 100 sheep"])
     set_disk_fault(:full)
     expect send("FILL bat #2 90") == "RETRY bat #2 may not be saved; send the same message again"
     expect_delivered(0)
@@ -182,7 +202,7 @@ test "a late copy of a refused fill is still refused" {
   with_server(() => {
     refusal = "NO bat #2 announce your herd first; use a new number next"
     expect send("FILL bat #2 90") == refusal
-    _ = send("HERD bat #1 100 sheep")
+    send_orders(["HERD bat #1 100 sheep"])
     expect send("FILL bat #2 90") == refusal
     expect_delivered(0)
   })
@@ -191,7 +211,7 @@ test "a late copy of a refused fill is still refused" {
 test "fills may arrive out of order, and each caller has their own numbers" {
   with_server(() => {
     for name in ["bat", "tuya"] {
-      _ = send("HERD {name} #1 100 sheep")
+      send_orders(["HERD {name} #1 100 sheep"])
       expect send("FILL {name} #3 30").starts_with("OK {name} #3 need 500L, ordered 30L")
       expect send("FILL {name} #2 20").starts_with("OK {name} #2 need 500L, ordered 50L")
     }
@@ -204,26 +224,25 @@ test "late copies from an earlier visit don't touch the next one" {
     for message in visit { expect send(message).starts_with("OK") }
     expect send("WHEN bat") == "OK bat not in line"
 
-    _ = send("HERD bat #4 10 sheep")
+    send_orders(["HERD bat #4 10 sheep"])
     for message in visit { expect send(message).starts_with("SEEN") }
     expect_delivered(0)
   })
 }
 
 test "the recovery is measured, and is remembered across a restart" {
-  with_server(speed: "600", recovery: "137", () => {
+  with_server(speed: 600, recovery: 137, () => {
     wait(1m)
-    power_loss()
-    start([])
+    cut_power()
     expect send("STATUS").ends_with("recovery 137L/h")
   })
 }
 
 test "a herd is told when it will be done, and is done then" {
-  with_server(speed: "60", () => {
+  with_server(speed: 60, () => {
     expect send("HERD bat #1 120 sheep 8 horses in 1h")
       == "OK bat #1 need 880L, ordered 0L, drunk 0L, done about Tue 06:30 if all is ordered"
-    _ = send("FILL bat #2 880")
+    send_orders(["FILL bat #2 880"])
     wait(89s)
     expect send("WHEN bat") == "OK bat need 880L, ordered 880L, drunk 870L, done about Tue 06:30"
     wait(1s)
@@ -232,10 +251,10 @@ test "a herd is told when it will be done, and is done then" {
 }
 
 test "an order that's too big for the well leaves the intake covered and the reserve whole" {
-  with_server(speed: "600", recovery: "20", () => {
+  with_server(speed: 600, recovery: 20, () => {
     expect send("HERD bat #1 4000 sheep")
       .ends_with("no estimate until the well is measured, order before Wed 05:00")
-    _ = send("FILL bat #2 20000")
+    send_orders(["FILL bat #2 20000"])
     wait(47s)
     expect send("WHEN bat").ends_with("may take over 6 days")
 
@@ -248,7 +267,7 @@ test "a herder can ask ahead how many animals the well will water" {
   with_server(() => {
     expect send("WATER")
       == "OK Tue 05:00 1960L to spare: 392 sheep or 490 goats or 65 cattle or 56 horses or 32 camels"
-    _ = send("HERD bat #1 380 sheep")
+    send_orders(["HERD bat #1 380 sheep"])
     expect send("WATER in 30m")
       == "OK Tue 05:30 60L to spare: 12 sheep or 15 goats or 2 cattle or 1 horse or 1 camel"
   })
@@ -267,7 +286,7 @@ test "a flood from one address is dropped until it eases" {
   })
 }
 
-test "replies to the longest names and numbers fit in a text message" {
+test "replies to the longest names and numbers fit in a text message, for a herd that orders in one fill" {
   with_server(() => {
     name = "a".repeat(32)
     messages = [
@@ -289,21 +308,21 @@ test "replies to the longest names and numbers fit in a text message" {
 }
 
 test "the water on offer is still there if a herd in line orders late" {
-  with_server(speed: "60", () => {
+  with_server(speed: 60, () => {
     wait(148s)
-    _ = send("HERD bat #1 400 sheep")
+    send_orders(["HERD bat #1 400 sheep"])
     wait(192s)
     expect send("WATER in 9h").starts_with("OK Tue 19:40 2460L to spare: 492 sheep")
     wait(9m)
     expect send("WATER").starts_with("OK Tue 19:40 2460L to spare: 492 sheep")
 
-    _ = send("FILL bat #2 2000")
+    send_orders(["FILL bat #2 2000"])
     expect send("HERD tuya #1 492 sheep").contains("done about Tue 22:09")
   })
 }
 
 test "until the well is measured, no reply depends on its true recovery" {
-  with_server(recovery: each("0", "2000"), () => {
+  with_server(recovery: each(0, 2000), () => {
     expect send("STATUS").ends_with("recovery not known yet")
     expect send("WATER in 48h").starts_with("OK Thu 05:00 4120L to spare")
     expect send("HERD bat #1 1000 sheep")
@@ -313,11 +332,9 @@ test "until the well is measured, no reply depends on its true recovery" {
 
 test "a fill that a power cut interrupts is finished, and its copy adds nothing" {
   with_server(() => {
-    _ = send("HERD bat #1 300 sheep")
-    _ = send("FILL bat #2 900")
+    send_orders(["HERD bat #1 300 sheep", "FILL bat #2 900"])
     wait(each(5m, 15m))  // before and after the first save of its progress
-    power_loss()
-    start([])
+    cut_power()
     expect send("FILL bat #2 900").starts_with("SEEN")
     wait(30m)
     expect_delivered(900)
@@ -333,10 +350,9 @@ test "an order between two saves counts from when it's made" {
 
 test "water that's left in the trough is on offer again" {
   with_server(() => {
-    _ = send("HERD bat #1 100 sheep")
-    _ = send("FILL bat #2 500")
+    send_orders(["HERD bat #1 100 sheep", "FILL bat #2 500"])
     wait(5m)
-    _ = send("LEAVE bat #3")
+    send_orders(["LEAVE bat #3"])
     expect send("STATUS").contains("tank 2300L, trough 50L")
     expect send("WATER").starts_with("OK Tue 05:05 1810L to spare")
   })
@@ -344,9 +360,7 @@ test "water that's left in the trough is on offer again" {
 
 test "the status shows a cloudy day's sunshine" {
   with_server(() => {
-    power_loss()
-    move_clock(56h)
-    start([])
+    cut_power(lasting: 56h)
     expect send("STATUS").starts_with("OK Thu 13:00 sun 60%")
   })
 }
@@ -361,11 +375,9 @@ test "a request that's out of range is told why, and doesn't use up its number" 
 }
 
 test "a finishing time doesn't count on water that a sunny morning gives to another herd" {
-  with_server(speed: "60", recovery: "70", () => {
+  with_server(speed: 60, recovery: 70, () => {
     wait(17m)  // until ten on Tuesday night
-    _ = send("HERD bat #1 180 sheep in 11h")
-    _ = send("HERD tuya #1 2000 sheep")
-    _ = send("FILL tuya #2 10000")
+    send_orders(["HERD bat #1 180 sheep in 11h", "HERD tuya #1 2000 sheep", "FILL tuya #2 10000"])
     estimate = send("FILL bat #2 900")
 
     wait(26m)  // until Wednesday is over
@@ -378,10 +390,7 @@ test "a finishing time doesn't count on water that a sunny morning gives to anot
 const before_bookings = embed "../test/before-bookings/"
 
 test "data from before bookings opens, with no herd booked and every number remembered" {
-  scenarios.run(main, autostart: false, settings: ["--listen", "127.0.0.1:8090"], () => {
-    for (name, contents) in before_bookings { scenarios.write_file("data/{name}", contents) }
-    move_clock(Moment.from_seconds(1_799_370_600) - Clock.now())
-    start([])
+  with_server(at: Moment.from_seconds(1_799_370_600), saved: before_bookings, () => {
     progress = "need 1500L, ordered 1500L, drunk 0L, done about Fri 13:00"
     expect send("HERD bat #1 300 sheep in 3h") == "SEEN bat #1 {progress}"
     expect send("FILL bat #2 1500") == "SEEN bat #2 {progress}"
@@ -397,8 +406,7 @@ test "a booking orders all of a herd's water once, even after a power cut" {
   with_server(at: after_dusk, () => {
     progress = "bat #1 booked, need 1500L, ordered 1500L, drunk 0L, done about Tue 00:50"
     expect send("BOOK bat #1 300 sheep in 3h") == "OK {progress}"
-    power_loss()
-    start([])
+    cut_power()
     expect send("BOOK bat #1 300 sheep in 3h") == "SEEN {progress}"
     expect send("STATUS").ends_with("recovery not known yet, held 1620L")
     expect send("HERD bat #1 300 sheep in 3h")
@@ -416,7 +424,7 @@ test "a booking orders all of a herd's water once, even after a power cut" {
 test "a booking is refused as a herd is, and lasts for one visit" {
   with_server(() => {
     expect send("BOOK") == "NO write it like: BOOK name #1 120 sheep 8 horses in 3h"
-    _ = send("HERD bat #1 1 cow")
+    send_orders(["HERD bat #1 1 cow"])
     refusal = "NO bat #2 your herd is already in line; use a new number next"
     expect send("BOOK bat #2 1 cow") == refusal
     expect send("FILL bat #3 30").starts_with("OK bat #3 need 30L")
@@ -435,9 +443,7 @@ test "whatever fails, copies of a booking that arrive together deliver it once" 
     expect replies.count(reply => reply.starts_with("OK")) <= 1
     was_confirmed = replies.any(reply => reply.starts_with("OK") or reply.starts_with("SEEN"))
 
-    power_loss()
-    move_clock(15m)
-    start([])
+    cut_power(lasting: 15m)
     again = send(booking)
     expect again.starts_with("SEEN") or (again.starts_with("OK") and not was_confirmed)
     wait(5m)
@@ -445,18 +451,11 @@ test "whatever fails, copies of a booking that arrive together deliver it once" 
   })
 }
 
-fn send_orders(orders: [Str]) {
-  for order in orders { expect send(order).starts_with("OK") }
-}
-
 test "a later caller who comes sooner leaves a booking's water, even after a power cut" {
   with_server(at: after_dusk, () => {
     send_orders(["BOOK bat #1 300 sheep in 3h", "HERD tuya #1 200 sheep", "FILL tuya #2 1000L"])
     wait(5m)
-    if each(false, true) {
-      power_loss()
-      start([])
-    }
+    if each(false, true) { cut_power() }
 
     wait(55m)
     expect send("WHEN tuya")
@@ -543,7 +542,7 @@ test "asking looks for spare water up to 48 hours from now, and no further" {
 }
 
 test "asking tells a herder when the wait or the line is too long" {
-  with_server(recovery: "20", () => {
+  with_server(recovery: 20, () => {
     wait(8h)
     expect send("ASK 4000 sheep") == "OK need 20000L, may take over 6 days"
     for i in 1..200 { send_orders(["HERD herd-{i} #1 1 goat"]) }
@@ -580,10 +579,7 @@ test "a rider drinks before a flock that has begun, which then carries on" {
       == "OK need 70L, done about Mon 21:13 if booked now, enough to spare at Mon 21:10"
     expect send("BOOK tuya #1 2 horses")
       == "OK tuya #1 booked, need 70L, ordered 70L, drunk 0L, done about Mon 21:13"
-    if each(false, true) {
-      power_loss()
-      start([])
-    }
+    if each(false, true) { cut_power() }
 
     wait(3m)
     expect send("WHEN tuya").ends_with("all watered")
@@ -687,10 +683,11 @@ test "a small herd leaves what's held for a booking ahead of it, and doesn't hol
 test "riders who call together can't drink a booking's water between them" {
   with_server(at: after_dusk, () => {
     send_orders(["BOOK bat #1 350 sheep in 1h"])
-    _ = simulate(only: [], () => {
+    replies = simulate(only: [], () => {
       tasks.map_index(3, i => send("BOOK rider-{i} #1 20 sheep", "phone-{i}"))
     })
 
+    expect replies.all(reply => reply.starts_with("OK"))
     wait(1h)
     expect send("STATUS").contains("tank 2370L, trough 0L")
     wait(59m)
@@ -703,10 +700,7 @@ test "riders who call together can't drink a booking's water between them" {
 const before_small_herds = embed "../test/before-small-herds/"
 
 test "a small herd in data from an earlier build goes first too" {
-  scenarios.run(main, autostart: false, settings: ["--listen", "127.0.0.1:8090"], () => {
-    for (name, contents) in before_small_herds { scenarios.write_file("data/{name}", contents) }
-    move_clock(Moment.from_seconds(1_799_375_760) - Clock.now())
-    start([])
+  with_server(at: Moment.from_seconds(1_799_375_760), saved: before_small_herds, () => {
     expect send("FILL tuya #2 70L")
       == "SEEN tuya #2 need 70L, ordered 70L, drunk 0L, done about Fri 10:49"
     wait(13m)
@@ -723,10 +717,7 @@ test "a delayed LEAVE doesn't cancel the next visit, even after a power cut" {
     send_orders(["BOOK bat #1 100 sheep"])
     wait(30m)
     send_orders(["BOOK bat #3 200 sheep in 20h"])
-    if each(false, true) {
-      power_loss()
-      start([])
-    }
+    if each(false, true) { cut_power() }
 
     expect send("LEAVE bat #2") == older_than_herd
     expect send("WHEN bat")
@@ -764,8 +755,9 @@ test "whatever fails, a confirmed booking outlives the older orders that arrive 
     wait(1m)
     orders = ["BOOK bat #4 200 sheep in 20h", "LEAVE bat #3", "FILL bat #2 30L"]
     replies = simulate(() => tasks.map_index(3, i => send(orders[i], "phone-{i}")))
-    power_loss()
-    start([])
+    cut_power()
+
+    // The reply to this copy depends on which orders got through, and in what order.
     _ = send("LEAVE bat #3")
     if replies[0].starts_with("OK") {
       expect send("WHEN bat").starts_with("OK bat booked, need 1000L, ordered 1000L")
@@ -777,10 +769,7 @@ test "whatever fails, a confirmed booking outlives the older orders that arrive 
 const before_herd_numbers = embed "../test/before-herd-numbers/"
 
 test "a herd in data from before its number was kept takes any unused number" {
-  scenarios.run(main, autostart: false, settings: ["--listen", "127.0.0.1:8090"], () => {
-    for (name, contents) in before_herd_numbers { scenarios.write_file("data/{name}", contents) }
-    move_clock(Moment.from_seconds(1_799_387_745) - Clock.now())
-    start([])
+  with_server(at: Moment.from_seconds(1_799_387_745), saved: before_herd_numbers, () => {
     expect send("HERD bat #10 100 sheep in 1h").starts_with("SEEN bat #10 need 500L")
     expect send("BOOK tuya #10 100 sheep in 2h").starts_with("SEEN tuya #10 booked, need 500L")
     expect send("FILL bat #11 900L")
@@ -875,7 +864,7 @@ test "a herd that would be forgotten before its turn is told when to order by" {
 
 // These two are why README.md puts no bound on how far off a finishing time can be.
 test "another herd's order can leave a herd with nothing at its finishing time" {
-  with_server(speed: "60", at: after_dusk, () => {
+  with_server(speed: 60, at: after_dusk, () => {
     wait(41m)  // until two on Wednesday afternoon
     send_orders(["HERD dorj #1 850 sheep in 28h", "FILL dorj #2 4250L"])
     send_orders(["HERD bat #1 500 sheep in 40h", "FILL bat #2 2500L"])
@@ -890,7 +879,7 @@ test "another herd's order can leave a herd with nothing at its finishing time" 
 }
 
 test "mixed weather alone can leave a herd over 700 L short at its finishing time" {
-  with_server(speed: "60", at: after_dusk, () => {
+  with_server(speed: 60, at: after_dusk, () => {
     wait(43m)  // until four on Wednesday afternoon
     send_orders(["HERD bat #1 400 sheep in 42h", "FILL bat #2 2000L"])
     send_orders(["HERD nara #1 1550 sheep in 24h", "FILL nara #2 7750L"])
@@ -921,8 +910,7 @@ test "a herd that has drunk its order is warned, and forgotten a day later, desp
     expect send("WHEN bat")
       == "OK bat need 10000L, ordered 300L, drunk 270L, no estimate until the well is measured"
     wait_until("Mon 21:10")
-    power_loss()
-    start([])
+    cut_power()
     expect send("WHEN bat")
       == "OK bat need 10000L, ordered 300L, drunk 300L, no estimate until the well is measured, order before Tue 21:09"
     wait_until("Tue 21:08")
