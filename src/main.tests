@@ -107,7 +107,7 @@ test "the pump starts when the sun is up" {
   with_server(speed: 60, () => {
     expect send("STATUS")
       == "OK Tue 05:00 sun 0%, pump off (no sun), well 300cm, tank 2500L, trough 0L, recovery not known yet"
-    wait(3m)
+    wait_until("Tue 08:00", speed: 60)
     expect send("STATUS")
       == "OK Tue 08:00 sun 48%, pump on, well 246cm, tank 3017L, trough 0L, recovery not known yet"
   })
@@ -123,7 +123,7 @@ test "the well lives through the hours that the server was down" {
 
 test "a well that ran ahead of real time resumes where it was saved" {
   with_server(speed: 60, () => {
-    wait(65s)
+    wait_until("Tue 06:05", speed: 60)
     cut_power()
     expect send("STATUS").starts_with("OK Tue 06:00")
   })
@@ -141,7 +141,7 @@ test "copies of a fill that arrive together deliver it once" {
     replies = simulate(only: [], () => tasks.map_index(3, i => send("FILL bat #2 90", "phone-{i}")))
     expect replies.count(reply => reply.starts_with("OK bat #2")) == 1
     expect replies.count(reply => reply.starts_with("SEEN bat #2")) == 2
-    wait(15s)
+    wait_until("Tue 05:15", speed: 60)
     expect_delivered(90)
   })
 }
@@ -152,7 +152,7 @@ test "different fills that arrive together can't add up to more than the herd ne
     replies =
       simulate(only: [], () => tasks.map_index(3, i => send("FILL bat #{i + 2} 90", "phone-{i}")))
     expect replies.count(reply => reply.starts_with("OK")) == 2
-    wait(15s)
+    wait_until("Tue 05:15", speed: 60)
     expect_delivered(180)
   })
 }
@@ -232,7 +232,7 @@ test "late copies from an earlier visit don't touch the next one" {
 
 test "the recovery is measured, and is remembered across a restart" {
   with_server(speed: 600, recovery: 137, () => {
-    wait(1m)
+    wait_until("Tue 15:00", speed: 600)
     cut_power()
     expect send("STATUS").ends_with("recovery 137L/h")
   })
@@ -243,9 +243,9 @@ test "a herd is told when it will be done, and is done then" {
     expect send("HERD bat #1 120 sheep 8 horses in 1h")
       == "OK bat #1 need 880L, ordered 0L, drunk 0L, done about Tue 06:30 if all is ordered"
     send_orders(["FILL bat #2 880"])
-    wait(89s)
+    wait_until("Tue 06:29", speed: 60)
     expect send("WHEN bat") == "OK bat need 880L, ordered 880L, drunk 870L, done about Tue 06:30"
-    wait(1s)
+    wait_until("Tue 06:30", speed: 60)
     expect send("WHEN bat") == "OK bat need 880L, ordered 880L, drunk 880L, all watered"
   })
 }
@@ -255,7 +255,7 @@ test "an order that's too big for the well leaves the intake covered and the res
     expect send("HERD bat #1 4000 sheep")
       .ends_with("no estimate until the well is measured, order before Wed 05:00")
     send_orders(["FILL bat #2 20000"])
-    wait(47s)
+    wait_until("Tue 12:50", speed: 600)
     expect send("WHEN bat").ends_with("may take over 6 days")
 
     // The pump stopped at 60 cm two and a half hours ago, and 50 L have seeped in since.
@@ -309,11 +309,11 @@ test "replies to the longest names and numbers fit in a text message, for a herd
 
 test "the water on offer is still there if a herd in line orders late" {
   with_server(speed: 60, () => {
-    wait(148s)
+    wait_until("Tue 07:28", speed: 60)
     send_orders(["HERD bat #1 400 sheep"])
-    wait(192s)
+    wait_until("Tue 10:40", speed: 60)
     expect send("WATER in 9h").starts_with("OK Tue 19:40 2460L to spare: 492 sheep")
-    wait(9m)
+    wait_until("Tue 19:40", speed: 60)
     expect send("WATER").starts_with("OK Tue 19:40 2460L to spare: 492 sheep")
 
     send_orders(["FILL bat #2 2000"])
@@ -333,17 +333,17 @@ test "until the well is measured, no reply depends on its true recovery" {
 test "a fill that a power cut interrupts is finished, and its copy adds nothing" {
   with_server(() => {
     send_orders(["HERD bat #1 300 sheep", "FILL bat #2 900"])
-    wait(each(5m, 15m))  // before and after the first save of its progress
+    wait_until(each("Tue 05:05", "Tue 05:15"))  // before and after the first save of its progress
     cut_power()
     expect send("FILL bat #2 900").starts_with("SEEN")
-    wait(30m)
+    wait(30m)  // as long as 900 L take to drink
     expect_delivered(900)
   })
 }
 
 test "an order between two saves counts from when it's made" {
   with_server(() => {
-    wait(7m)
+    wait_until("Tue 05:07")
     expect send("HERD bat #1 60 sheep in 10m").contains("done about Tue 05:27")
   })
 }
@@ -351,7 +351,7 @@ test "an order between two saves counts from when it's made" {
 test "water that's left in the trough is on offer again" {
   with_server(() => {
     send_orders(["HERD bat #1 100 sheep", "FILL bat #2 500"])
-    wait(5m)
+    wait_until("Tue 05:05")
     send_orders(["LEAVE bat #3"])
     expect send("STATUS").contains("tank 2300L, trough 50L")
     expect send("WATER").starts_with("OK Tue 05:05 1810L to spare")
@@ -376,11 +376,11 @@ test "a request that's out of range is told why, and doesn't use up its number" 
 
 test "a finishing time doesn't count on water that a sunny morning gives to another herd" {
   with_server(speed: 60, recovery: 70, () => {
-    wait(17m)  // until ten on Tuesday night
+    wait_until("Tue 22:00", speed: 60)
     send_orders(["HERD bat #1 180 sheep in 11h", "HERD tuya #1 2000 sheep", "FILL tuya #2 10000"])
     estimate = send("FILL bat #2 900")
 
-    wait(26m)  // until Wednesday is over
+    wait_until("Thu 00:00", speed: 60)
     expect not send("WHEN bat").ends_with("all watered")
     expect estimate.contains("done about Thu")
   })
@@ -414,9 +414,9 @@ test "a booking orders all of a herd's water once, even after a power cut" {
     expect send("FILL bat #2 1L")
       == "NO bat #2 that's more than your herd still needs; use a new number next"
 
-    wait(5h)
+    wait_until("Tue 02:00")
     expect send("BOOK bat #1 300 sheep in 3h").starts_with("SEEN")
-    wait(1h)
+    wait_until("Tue 03:00")
     expect_delivered(1500)
   })
 }
@@ -428,10 +428,10 @@ test "a booking is refused as a herd is, and lasts for one visit" {
     refusal = "NO bat #2 your herd is already in line; use a new number next"
     expect send("BOOK bat #2 1 cow") == refusal
     expect send("FILL bat #3 30").starts_with("OK bat #3 need 30L")
-    wait(1m)
+    wait_until("Tue 05:01")
     expect send("BOOK bat #2 1 cow") == refusal
     expect send("BOOK bat #4 1 cow").starts_with("OK bat #4 booked, need 30L")
-    wait(1m)
+    wait_until("Tue 05:02")
     expect send("HERD bat #5 1 cow").starts_with("OK bat #5 need 30L, ordered 0L")
   })
 }
@@ -454,14 +454,14 @@ test "whatever fails, copies of a booking that arrive together deliver it once" 
 test "a later caller who comes sooner leaves a booking's water, even after a power cut" {
   with_server(at: after_dusk, () => {
     send_orders(["BOOK bat #1 300 sheep in 3h", "HERD tuya #1 200 sheep", "FILL tuya #2 1000L"])
-    wait(5m)
+    wait_until("Mon 21:05")
     if each(false, true) { cut_power() }
 
-    wait(55m)
+    wait_until("Mon 22:00")
     expect send("WHEN tuya")
       == "OK tuya need 1000L, ordered 1000L, drunk 380L, done about Tue 10:18"
     expect send("STATUS").contains("tank 2120L, trough 0L")
-    wait(4h)
+    wait_until("Tue 02:00")
     expect send("WHEN bat") == "OK bat booked, need 1500L, ordered 1500L, drunk 1500L, all watered"
     expect send("WHEN tuya").contains("drunk 500L")
     expect send("STATUS").ends_with("recovery not known yet")
@@ -471,10 +471,10 @@ test "a later caller who comes sooner leaves a booking's water, even after a pow
 test "leaving cancels a booking, and frees its water" {
   with_server(at: after_dusk, () => {
     send_orders(["BOOK bat #1 300 sheep in 3h", "HERD tuya #1 200 sheep", "FILL tuya #2 1000L"])
-    wait(1h)
+    wait_until("Mon 22:00")
     expect send("LEAVE bat #2") == "OK bat #2 not in line"
     expect send("BOOK bat #1 300 sheep in 3h") == "SEEN bat #1 not in line"
-    wait(1h)
+    wait_until("Mon 23:00")
     expect send("WHEN tuya").ends_with("all watered")
     expect send("STATUS").contains("tank 1500L")
   })
@@ -485,7 +485,7 @@ test "a herd that was in line before a booking drinks first, even if it orders l
     send_orders(["HERD dorj #1 200 sheep"])
     expect send("BOOK bat #1 300 sheep in 3h").ends_with("done about Tue 10:18")
     send_orders(["FILL dorj #2 1000L"])
-    wait(1h)
+    wait_until("Mon 22:00")
     expect send("WHEN dorj").ends_with("all watered")
   })
 }
@@ -494,7 +494,7 @@ test "a booking also holds the orders of the herds ahead of it" {
   with_server(at: after_dusk, () => {
     send_orders(["HERD dorj #1 200 sheep in 2h", "FILL dorj #2 600L"])
     send_orders(["BOOK bat #1 100 sheep in 3h", "BOOK tuya #1 200 sheep"])
-    wait(1h)
+    wait_until("Mon 22:00")
     expect send("WHEN tuya").contains("drunk 780L")
     expect send("STATUS").ends_with("tank 1720L, trough 0L, recovery not known yet, held 1440L")
   })
@@ -503,9 +503,9 @@ test "a booking also holds the orders of the herds ahead of it" {
 test "a hold starts a day before its herd arrives, and leaves the pump room to work" {
   with_server(at: after_dusk, () => {
     send_orders(["BOOK bat #1 1000 sheep in 25h"])
-    wait(59m)
+    wait_until("Mon 21:59")
     expect send("STATUS").ends_with("recovery not known yet")
-    wait(1m)
+    wait_until("Mon 22:00")
     expect send("STATUS").ends_with(", held 4120L")
   })
 }
@@ -530,12 +530,12 @@ test "a herder can ask before booking, which changes nothing" {
 test "asking looks for spare water up to 48 hours from now, and no further" {
   with_server(at: before_dawn + 3h, () => {
     expect send("ASK 1 goat in 48h").ends_with("enough to spare at Thu 08:00")
-    wait(24h)
+    wait_until("Wed 08:00")
     send_orders(["BOOK bat #1 800 sheep in 45h"])
-    wait(152m)
+    wait_until("Wed 10:32")
     expect send("WATER in 48h").starts_with("OK Fri 10:32 994L to spare")
     expect send("ASK 200 sheep in 44h").ends_with("if booked now")
-    wait(1m)
+    wait_until("Wed 10:33")
     expect send("WATER in 48h").contains("to spare: 200 sheep")
     expect send("ASK 200 sheep in 44h").ends_with("enough to spare at Fri 10:33")
   })
@@ -543,7 +543,7 @@ test "asking looks for spare water up to 48 hours from now, and no further" {
 
 test "asking tells a herder when the wait or the line is too long" {
   with_server(recovery: 20, () => {
-    wait(8h)
+    wait_until("Tue 13:00")
     expect send("ASK 4000 sheep") == "OK need 20000L, may take over 6 days"
     for i in 1..200 { send_orders(["HERD herd-{i} #1 1 goat"]) }
     expect send("ASK 1 goat").starts_with("OK need 4L, done about")
@@ -562,7 +562,7 @@ test "of bookings that arrive together for the same water, the one that's promis
     times = ["Mon 21:50", "Mon 22:50", "Mon 23:50"]
     told_tonight = List.filled_by(3, i => replies[i].ends_with(times[i]))
     expect told_tonight.count(was_told => was_told) == 1
-    wait(3h)
+    wait_until("Tue 00:00")
     for i in 0..3 {
       expect send("WHEN herd-{i}").ends_with("all watered") == told_tonight[i]
     }
@@ -574,17 +574,17 @@ const flock: List<Str> = ["HERD bat #1 300 sheep", "FILL bat #2 1500L"]
 test "a rider drinks before a flock that has begun, which then carries on" {
   with_server(at: after_dusk, () => {
     send_orders(flock)
-    wait(10m)
+    wait_until("Mon 21:10")
     expect send("ASK 2 horses")
       == "OK need 70L, done about Mon 21:13 if booked now, enough to spare at Mon 21:10"
     expect send("BOOK tuya #1 2 horses")
       == "OK tuya #1 booked, need 70L, ordered 70L, drunk 0L, done about Mon 21:13"
     if each(false, true) { cut_power() }
 
-    wait(3m)
+    wait_until("Mon 21:13")
     expect send("WHEN tuya").ends_with("all watered")
     expect send("WHEN bat") == "OK bat need 1500L, ordered 1500L, drunk 300L, done about Mon 21:53"
-    wait(40m)
+    wait_until("Mon 21:53")
     expect send("WHEN bat").ends_with("all watered")
     expect send("STATUS").contains("tank 930L, trough 0L")
   })
@@ -595,7 +595,7 @@ test "a rider on her way gets her water before a flock drinks the tank dry" {
     send_orders(["HERD bat #1 480 sheep", "FILL bat #2 2400L", "HERD tuya #1 2 horses in 30m"])
     expect send("FILL tuya #2 70L")
       == "OK tuya #2 need 70L, ordered 70L, drunk 0L, done about Mon 21:33"
-    wait(2h)
+    wait_until("Mon 23:00")
     expect send("WHEN tuya").ends_with("all watered")
     expect send("WHEN bat") == "OK bat need 2400L, ordered 2400L, drunk 1930L, done about Tue 10:12"
   })
@@ -615,7 +615,7 @@ test "a flock can't become small by ordering a little" {
   with_server(at: after_dusk, () => {
     send_orders(flock)
     send_orders(["HERD dorj #1 100 sheep", "FILL dorj #2 50L"])
-    wait(10m)
+    wait_until("Mon 21:10")
     expect send("WHEN bat").contains("drunk 300L")
     expect send("WHEN dorj").contains("drunk 0L")
   })
@@ -626,11 +626,15 @@ test "small herds drink in the order that they were announced, and each is done 
     send_orders(flock)
     send_orders(["HERD tuya #1 2 horses", "FILL tuya #2 70L"])
     send_orders(["HERD dorj #1 1 camel", "FILL dorj #2 60L"])
-    (name, minutes) = each(("tuya", 3), ("dorj", 5), ("bat", 55))
-    expect send("WHEN {name}").ends_with("done about Mon 21:{minutes.zero_pad(2)}")
-    wait(1m * (minutes - 1))
+    (name, just_before, done) = each(
+      ("tuya", "Mon 21:02", "Mon 21:03"),
+      ("dorj", "Mon 21:04", "Mon 21:05"),
+      ("bat", "Mon 21:54", "Mon 21:55"),
+    )
+    expect send("WHEN {name}").ends_with("done about {done}")
+    wait_until(just_before)
     expect not send("WHEN {name}").ends_with("all watered")
-    wait(1m)
+    wait_until(done)
     expect send("WHEN {name}").ends_with("all watered")
   })
 }
@@ -639,7 +643,7 @@ test "a flock gives way only for what a small herd has ordered" {
   with_server(at: after_dusk, () => {
     send_orders(flock)
     send_orders(["HERD tuya #1 2 horses", "FILL tuya #2 35L"])
-    wait(10m)
+    wait_until("Mon 21:10")
     expect send("WHEN tuya").contains("drunk 35L")
     expect send("WHEN bat").contains("drunk 240L")
   })
@@ -657,10 +661,10 @@ test "a booked flock gives way too" {
 test "a small herd gets none of the reserve" {
   with_server(at: after_dusk, () => {
     send_orders(["HERD bat #1 480 sheep", "FILL bat #2 2400L"])
-    wait(2h)
+    wait_until("Mon 23:00")
     expect send("BOOK tuya #1 2 horses")
       == "OK tuya #1 booked, need 70L, ordered 70L, drunk 0L, done about Tue 08:38"
-    wait(1h)
+    wait_until("Tue 00:00")
     expect send("WHEN tuya").contains("drunk 0L")
     expect send("STATUS").contains("tank 500L")
   })
@@ -672,10 +676,10 @@ test "a small herd leaves what's held for a booking ahead of it, and doesn't hol
     send_orders(["BOOK bat #1 370 sheep"])
     expect send("BOOK tuya #1 2 horses").ends_with("done about Mon 22:05")
     expect send("WHEN bat").ends_with("done about Mon 22:03")
-    wait(63m)
+    wait_until("Mon 22:03")
     expect send("WHEN bat").ends_with("all watered")
     expect send("WHEN tuya").contains("drunk 30L")
-    wait(2m)
+    wait_until("Mon 22:05")
     expect send("WHEN tuya").ends_with("all watered")
   })
 }
@@ -688,9 +692,9 @@ test "riders who call together can't drink a booking's water between them" {
     })
 
     expect replies.all(reply => reply.starts_with("OK"))
-    wait(1h)
+    wait_until("Mon 22:00")
     expect send("STATUS").contains("tank 2370L, trough 0L")
-    wait(59m)
+    wait_until("Mon 22:59")
     expect send("WHEN bat").ends_with("all watered")
   })
 }
@@ -703,7 +707,7 @@ test "a small herd in data from an earlier build goes first too" {
   with_server(at: Moment.from_seconds(1_799_375_760), saved: before_small_herds, () => {
     expect send("FILL tuya #2 70L")
       == "SEEN tuya #2 need 70L, ordered 70L, drunk 0L, done about Fri 10:49"
-    wait(13m)
+    wait_until("Fri 10:49")
     expect send("WHEN tuya").ends_with("all watered")
     expect send("WHEN bat")
       == "OK bat booked, need 1500L, ordered 1500L, drunk 300L, done about Fri 11:29"
@@ -715,7 +719,7 @@ const older_than_herd = "NO bat #2 that number is older than your herd; use a hi
 test "a delayed LEAVE doesn't cancel the next visit, even after a power cut" {
   with_server(at: after_dusk, () => {
     send_orders(["BOOK bat #1 100 sheep"])
-    wait(30m)
+    wait_until("Mon 21:30")
     send_orders(["BOOK bat #3 200 sheep in 20h"])
     if each(false, true) { cut_power() }
 
@@ -741,7 +745,7 @@ test "a delayed FILL doesn't land on the next visit, whose own fills may come in
 test "a watered herd refuses a lower number too, but its next visit may begin with any" {
   with_server(at: after_dusk, () => {
     send_orders(["BOOK bat #9 1 cow"])
-    wait(1m)
+    wait_until("Mon 21:01")
     expect send(each("LEAVE bat #2", "FILL bat #2 1L")) == older_than_herd
     expect send("WHEN bat").ends_with("all watered")
     send_orders(["{each("HERD", "BOOK")} bat #3 1 cow", "LEAVE bat #4"])
@@ -752,7 +756,7 @@ test "a watered herd refuses a lower number too, but its next visit may begin wi
 test "whatever fails, a confirmed booking outlives the older orders that arrive with it" {
   with_server(at: after_dusk, () => {
     send_orders(["BOOK bat #1 1 cow"])
-    wait(1m)
+    wait_until("Mon 21:01")
     orders = ["BOOK bat #4 200 sheep in 20h", "LEAVE bat #3", "FILL bat #2 30L"]
     replies = simulate(() => tasks.map_index(3, i => send(orders[i], "phone-{i}")))
     cut_power()
@@ -790,9 +794,9 @@ test "a herd that's offered water beside a booking gets all of it that night" {
     expect send("ASK 92 sheep")
       == "OK need 460L, done about Tue 08:41 if booked now, enough to spare at Tue 08:52"
     send_orders(["BOOK tuya #1 68 sheep"])
-    wait(11m)
+    wait_until("Mon 21:11")
     expect send("WHEN tuya").contains("drunk 330L")
-    wait(1m)
+    wait_until("Mon 21:12")
     expect send("WHEN tuya").ends_with("all watered")
   })
 }
@@ -824,9 +828,9 @@ test "a finishing time allows for a small herd going first if a herd ahead never
     expect send("WHEN bat")
       == "OK bat booked, need 1000L, ordered 1000L, drunk 0L, done about Mon 21:36"
     expect send("WHEN tuya").ends_with("done about Mon 21:36")
-    wait(35m)
+    wait_until("Mon 21:35")
     expect not send("WHEN bat").ends_with("all watered")
-    wait(1m)
+    wait_until("Mon 21:36")
     expect send("WHEN bat").ends_with("all watered")
   })
 }
@@ -835,13 +839,13 @@ test "a finishing time allows for a small herd going first if a herd ahead order
   with_server(at: after_dusk, () => {
     send_orders(["HERD dorj #1 400 sheep in 35m", "BOOK bat #1 200 sheep", "BOOK tuya #1 20 sheep"])
     expect send("WHEN bat").ends_with("done about Tue 12:07")
-    wait(35m)
+    wait_until("Mon 21:35")
     send_orders(["FILL dorj #2 2000L"])
 
-    // Tuesday is clear, so he's watered at 08:52.
-    wait(11h + 16m)
+    // Tuesday is clear, so he's watered sooner than he was told.
+    wait_until("Tue 08:51")
     expect not send("WHEN bat").ends_with("all watered")
-    wait(1m)
+    wait_until("Tue 08:52")
     expect send("WHEN bat").ends_with("all watered")
   })
 }
@@ -851,13 +855,13 @@ test "a herd that would be forgotten before its turn is told when to order by" {
     send_orders(["BOOK bat #1 2000 sheep"])
     expect send("HERD tuya #1 100 sheep")
       == "OK tuya #1 need 500L, ordered 0L, drunk 0L, no estimate until the well is measured, order before Tue 21:00"
-    wait(15h)
+    wait_until("Tue 12:00")
     progress = "need 500L, ordered 0L, drunk 0L, done about Thu 13:17 if all is ordered, order before Tue 21:00"
     expect send("WHEN tuya") == "OK tuya {progress}"
     expect send("HERD tuya #1 100 sheep") == "SEEN tuya #1 {progress}"
     expect send("FILL tuya #2 100L")
       == "OK tuya #2 need 500L, ordered 100L, drunk 0L, done about Thu 13:17 if all is ordered"
-    wait(9h)
+    wait_until("Tue 21:00")
     expect send("WHEN tuya").starts_with("OK tuya need 500L, ordered 100L")
   })
 }
@@ -865,27 +869,25 @@ test "a herd that would be forgotten before its turn is told when to order by" {
 // These two are why README.md puts no bound on how far off a finishing time can be.
 test "another herd's order can leave a herd with nothing at its finishing time" {
   with_server(speed: 60, at: after_dusk, () => {
-    wait(41m)  // until two on Wednesday afternoon
+    wait_until("Wed 14:00", speed: 60)
     send_orders(["HERD dorj #1 850 sheep in 28h", "FILL dorj #2 4250L"])
     send_orders(["HERD bat #1 500 sheep in 40h", "FILL bat #2 2500L"])
     send_orders(["HERD nara #1 1050 sheep in 2h"])
     expect send("WHEN bat").ends_with("done about Fri 16:58")
-    wait(25m)
+    wait_until("Thu 15:00", speed: 60)
     send_orders(["FILL nara #2 5250L"])
-    wait(25m + 58s)
-    expect send("STATUS").starts_with("OK Fri 16:58")
+    wait_until("Fri 16:58", speed: 60)
     expect send("WHEN bat").contains("drunk 0L")
   })
 }
 
 test "mixed weather alone can leave a herd over 700 L short at its finishing time" {
   with_server(speed: 60, at: after_dusk, () => {
-    wait(43m)  // until four on Wednesday afternoon
+    wait_until("Wed 16:00", speed: 60)
     send_orders(["HERD bat #1 400 sheep in 42h", "FILL bat #2 2000L"])
     send_orders(["HERD nara #1 1550 sheep in 24h", "FILL nara #2 7750L"])
     expect send("WHEN bat").ends_with("done about Fri 17:26")
-    wait(49m + 26s)
-    expect send("STATUS").starts_with("OK Fri 17:26")
+    wait_until("Fri 17:26", speed: 60)
     expect send("WHEN bat").contains("ordered 2000L, drunk 1277L")
   })
 }
