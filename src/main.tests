@@ -1,4 +1,5 @@
-// These tests run the real main on a simulated network, disk and clock.
+// These tests run the real main on a simulated network, disk and clock. The scenes for the
+// rules that herders rely on are in scenes/, a file for each subject.
 import tasks
 import server/scenarios {
   becomes_true, checkpoint, move_clock, power_loss, send_sigterm, set_disk_fault, start,
@@ -7,14 +8,19 @@ import server/scenarios {
 
 with scenarios
 
+// ## Helpers for every scene
+
 // Tuesday 1 June 2027 at 05:00 in Ulaanbaatar, an hour before sunrise.
-const before_dawn = Moment.from_seconds(1_811_797_200)
+pub const before_dawn = Moment.from_seconds(1_811_797_200)
 
 // 21:00 on the Monday before, when the sun has set.
-const after_dusk = before_dawn - 8h
+pub const after_dusk = before_dawn - 8h
+
+pub const older_than_herd =
+  "NO bat #2 that number is older than your herd; use a higher number next"
 
 // `saved` is the files that the data folder starts with.
-fn with_server(
+pub fn with_server(
   speed: Int = 1,
   recovery: Int = 200,
   at: Moment = before_dawn,
@@ -44,15 +50,15 @@ fn exchange(message: Str, phone: Str = "phone") -> Text {
 }
 
 // Returns the reply without its newline.
-fn send(message: Str, phone: Str = "phone") -> Text { exchange(message, phone).trim_end() }
+pub fn send(message: Str, phone: Str = "phone") -> Text { exchange(message, phone).trim_end() }
 
 // Sends each order in turn, and expects it to be accepted.
-fn send_orders(orders: [Str]) {
+pub fn send_orders(orders: [Str]) {
   for order in orders { expect send(order).starts_with("OK") }
 }
 
 // Loses whatever wasn't saved, and starts the server again.
-fn cut_power(lasting: Duration = 0s) {
+pub fn cut_power(lasting: Duration = 0s) {
   power_loss()
   move_clock(lasting)
   start([])
@@ -67,22 +73,17 @@ fn minute_of_week(time: Str) -> Int? {
 fn time_at_well() -> Text { send("STATUS").trim_prefix("OK ").cut_text(" sun").0 }
 
 // Waits until it's next that time at the well, whose server was started with that speed.
-fn wait_until(time: Str, speed: Int = 1) {
+pub fn wait_until(time: Str, speed: Int = 1) {
   now = minute_of_week(time_at_well()) else panic("the status has a time")
   end = minute_of_week(time) else panic("the test gives a time")
   wait(1m * (end - now).floor_mod(7 * 24 * 60) / speed)
   expect time_at_well() == time
 }
 
-test "a herd is announced once, and is remembered after a power cut" {
-  with_server(() => {
-    expect send("HERD bat #1 100 sheep").starts_with("OK bat #1 need 500L")
-    cut_power()
-    expect send("HERD bat #1 100 sheep").starts_with("SEEN bat #1 need 500L")
-    expect send("HERD bat #1 9 goats") == "NO bat #1 was another message; use a new number next"
-    expect send("HERD bat #2 9 goats")
-      == "NO bat #2 your herd is already in line; use a new number next"
-  })
+// Before dawn the pump is off, so the tank shows exactly what has been sent to the trough.
+pub fn expect_delivered(liters: Int) {
+  expect send("WHEN bat").contains("ordered {liters}L, drunk {liters}L")
+  expect send("STATUS").contains("tank {2500 - liters}L, trough 0L")
 }
 
 test "a mistyped request gets help, and anything else gets no reply" {
@@ -126,107 +127,6 @@ test "a well that ran ahead of real time resumes where it was saved" {
     wait_until("Tue 06:05", speed: 60)
     cut_power()
     expect send("STATUS").starts_with("OK Tue 06:00")
-  })
-}
-
-// Before dawn the pump is off, so the tank shows exactly what has been sent to the trough.
-fn expect_delivered(liters: Int) {
-  expect send("WHEN bat").contains("ordered {liters}L, drunk {liters}L")
-  expect send("STATUS").contains("tank {2500 - liters}L, trough 0L")
-}
-
-test "copies of a fill that arrive together deliver it once" {
-  with_server(speed: 60, () => {
-    send_orders(["HERD bat #1 100 sheep"])
-    replies = simulate(only: [], () => tasks.map_index(3, i => send("FILL bat #2 90", "phone-{i}")))
-    expect replies.count(reply => reply.starts_with("OK bat #2")) == 1
-    expect replies.count(reply => reply.starts_with("SEEN bat #2")) == 2
-    wait_until("Tue 05:15", speed: 60)
-    expect_delivered(90)
-  })
-}
-
-test "different fills that arrive together can't add up to more than the herd needs" {
-  with_server(speed: 60, () => {
-    send_orders(["HERD bat #1 40 sheep"])
-    replies =
-      simulate(only: [], () => tasks.map_index(3, i => send("FILL bat #{i + 2} 90", "phone-{i}")))
-    expect replies.count(reply => reply.starts_with("OK")) == 2
-    wait_until("Tue 05:15", speed: 60)
-    expect_delivered(180)
-  })
-}
-
-test "whatever fails, a confirmed fill is kept, and a repeated one is delivered once" {
-  with_server(() => {
-    send_orders(["HERD bat #1 100 sheep"])
-
-    // This phone isn't used again, since the network may leave a second reply waiting for it.
-    first = simulate(() => send("FILL bat #2 90", "first phone"))
-
-    // After a crash, a datagram is lost if it comes before the server listens again.
-    expect becomes_true(10s, () => send("STATUS").starts_with("OK"))
-    second = send("FILL bat #2 90", "another phone")
-    expect second.starts_with("SEEN") or (second.starts_with("OK") and not first.starts_with("OK"))
-
-    cut_power(lasting: 15m)
-    expect send("FILL bat #2 90").starts_with("SEEN")
-    expect_delivered(90)
-  })
-}
-
-test "a copy isn't confirmed while the original could still be lost" {
-  with_server(() => {
-    send_orders(["HERD bat #1 100 sheep"])
-    replies = simulate(() => tasks.map_index(2, i => send("FILL bat #2 90", "phone-{i}")))
-    cut_power()
-    if replies.any(reply => reply.starts_with("OK") or reply.starts_with("SEEN")) {
-      expect send("WHEN bat").contains("ordered 90L")
-    }
-  })
-}
-
-test "with a full disk, orders wait and questions are still answered" {
-  with_server(() => {
-    send_orders(["HERD bat #1 100 sheep"])
-    set_disk_fault(:full)
-    expect send("FILL bat #2 90") == "RETRY bat #2 may not be saved; send the same message again"
-    expect_delivered(0)
-
-    set_disk_fault(:ok)
-    expect send("FILL bat #2 90").starts_with("OK")
-  })
-}
-
-test "a late copy of a refused fill is still refused" {
-  with_server(() => {
-    refusal = "NO bat #2 announce your herd first; use a new number next"
-    expect send("FILL bat #2 90") == refusal
-    send_orders(["HERD bat #1 100 sheep"])
-    expect send("FILL bat #2 90") == refusal
-    expect_delivered(0)
-  })
-}
-
-test "fills may arrive out of order, and each caller has their own numbers" {
-  with_server(() => {
-    for name in ["bat", "tuya"] {
-      send_orders(["HERD {name} #1 100 sheep"])
-      expect send("FILL {name} #3 30").starts_with("OK {name} #3 need 500L, ordered 30L")
-      expect send("FILL {name} #2 20").starts_with("OK {name} #2 need 500L, ordered 50L")
-    }
-  })
-}
-
-test "late copies from an earlier visit don't touch the next one" {
-  with_server(() => {
-    visit = ["HERD bat #1 100 sheep in 1h", "FILL bat #2 90", "LEAVE bat #3"]
-    for message in visit { expect send(message).starts_with("OK") }
-    expect send("WHEN bat") == "OK bat not in line"
-
-    send_orders(["HERD bat #4 10 sheep"])
-    for message in visit { expect send(message).starts_with("SEEN") }
-    expect_delivered(0)
   })
 }
 
@@ -330,17 +230,6 @@ test "until the well is measured, no reply depends on its true recovery" {
   })
 }
 
-test "a fill that a power cut interrupts is finished, and its copy adds nothing" {
-  with_server(() => {
-    send_orders(["HERD bat #1 300 sheep", "FILL bat #2 900"])
-    wait_until(each("Tue 05:05", "Tue 05:15"))  // before and after the first save of its progress
-    cut_power()
-    expect send("FILL bat #2 900").starts_with("SEEN")
-    wait(30m)  // as long as 900 L take to drink
-    expect_delivered(900)
-  })
-}
-
 test "an order between two saves counts from when it's made" {
   with_server(() => {
     wait_until("Tue 05:07")
@@ -383,22 +272,6 @@ test "a finishing time doesn't count on water that a sunny morning gives to anot
     wait_until("Thu 00:00", speed: 60)
     expect not send("WHEN bat").ends_with("all watered")
     expect estimate.contains("done about Thu")
-  })
-}
-
-// The last build without bookings wrote this folder, at 09:10 on Friday 8 January 2027.
-const before_bookings = embed "../test/before-bookings/"
-
-test "data from before bookings opens, with no herd booked and every number remembered" {
-  with_server(at: Moment.from_seconds(1_799_370_600), saved: before_bookings, () => {
-    progress = "need 1500L, ordered 1500L, drunk 0L, done about Fri 13:00"
-    expect send("HERD bat #1 300 sheep in 3h") == "SEEN bat #1 {progress}"
-    expect send("FILL bat #2 1500") == "SEEN bat #2 {progress}"
-    expect send("BOOK bat #1 300 sheep in 3h").starts_with("NO bat #1 was another message")
-    expect send("HERD tuya #1 1 goat") == "NO tuya #1 was another message; use a new number next"
-    expect send("HERD dorj #1 5 camels") == "SEEN dorj #1 not in line"
-    expect send("LEAVE dorj #2") == "SEEN dorj #2 not in line"
-    expect send("STATUS").ends_with("tank 2500L, trough 0L, recovery not known yet")
   })
 }
 
@@ -699,93 +572,6 @@ test "riders who call together can't drink a booking's water between them" {
   })
 }
 
-// The last build in which nobody gave way wrote this folder, at 10:36 on Friday 8 January 2027. Bat
-// had just booked 1,500 L, and Tuya, who was ten minutes away, had been told 11:29.
-const before_small_herds = embed "../test/before-small-herds/"
-
-test "a small herd in data from an earlier build goes first too" {
-  with_server(at: Moment.from_seconds(1_799_375_760), saved: before_small_herds, () => {
-    expect send("FILL tuya #2 70L")
-      == "SEEN tuya #2 need 70L, ordered 70L, drunk 0L, done about Fri 10:49"
-    wait_until("Fri 10:49")
-    expect send("WHEN tuya").ends_with("all watered")
-    expect send("WHEN bat")
-      == "OK bat booked, need 1500L, ordered 1500L, drunk 300L, done about Fri 11:29"
-  })
-}
-
-const older_than_herd = "NO bat #2 that number is older than your herd; use a higher number next"
-
-test "a delayed LEAVE doesn't cancel the next visit, even after a power cut" {
-  with_server(at: after_dusk, () => {
-    send_orders(["BOOK bat #1 100 sheep"])
-    wait_until("Mon 21:30")
-    send_orders(["BOOK bat #3 200 sheep in 20h"])
-    if each(false, true) { cut_power() }
-
-    expect send("LEAVE bat #2") == older_than_herd
-    expect send("WHEN bat")
-      == "OK bat booked, need 1000L, ordered 1000L, drunk 0L, done about Tue 18:04"
-    expect send("LEAVE bat #4") == "OK bat #4 not in line"
-    expect send("LEAVE bat #2") == older_than_herd
-  })
-}
-
-test "a delayed FILL doesn't land on the next visit, whose own fills may come in any order" {
-  with_server(at: after_dusk, () => {
-    send_orders(["HERD bat #1 100 sheep", "LEAVE bat #3", "HERD bat #4 200 sheep in 2h"])
-    expect send("FILL bat #2 {each(500, 20_000)}L") == older_than_herd
-    expect send("LEAVE bat #2") == "NO bat #2 was another message; use a new number next"
-    send_orders(["FILL bat #6 600L", "FILL bat #5 400L"])
-    expect send("LEAVE bat #3")
-      == "SEEN bat #3 need 1000L, ordered 1000L, drunk 0L, done about Mon 23:34"
-  })
-}
-
-test "a watered herd refuses a lower number too, but its next visit may begin with any" {
-  with_server(at: after_dusk, () => {
-    send_orders(["BOOK bat #9 1 cow"])
-    wait_until("Mon 21:01")
-    expect send(each("LEAVE bat #2", "FILL bat #2 1L")) == older_than_herd
-    expect send("WHEN bat").ends_with("all watered")
-    send_orders(["{each("HERD", "BOOK")} bat #3 1 cow", "LEAVE bat #4"])
-    expect send("LEAVE bat #1") == "NO bat #1 announce your herd first; use a new number next"
-  })
-}
-
-test "whatever fails, a confirmed booking outlives the older orders that arrive with it" {
-  with_server(at: after_dusk, () => {
-    send_orders(["BOOK bat #1 1 cow"])
-    wait_until("Mon 21:01")
-    orders = ["BOOK bat #4 200 sheep in 20h", "LEAVE bat #3", "FILL bat #2 30L"]
-    replies = simulate(() => tasks.map_index(3, i => send(orders[i], "phone-{i}")))
-    cut_power()
-
-    // The reply to this copy depends on which orders got through, and in what order.
-    _ = send("LEAVE bat #3")
-    if replies[0].starts_with("OK") {
-      expect send("WHEN bat").starts_with("OK bat booked, need 1000L, ordered 1000L")
-    }
-  })
-}
-
-// The last build that kept no herd's number wrote this folder, at 13:55 on Friday 8 January 2027.
-const before_herd_numbers = embed "../test/before-herd-numbers/"
-
-test "a herd in data from before its number was kept takes any unused number" {
-  with_server(at: Moment.from_seconds(1_799_387_745), saved: before_herd_numbers, () => {
-    expect send("HERD bat #10 100 sheep in 1h").starts_with("SEEN bat #10 need 500L")
-    expect send("BOOK tuya #10 100 sheep in 2h").starts_with("SEEN tuya #10 booked, need 500L")
-    expect send("FILL bat #11 900L")
-      == "NO bat #11 that's more than your herd still needs; use a new number next"
-    expect send("FILL bat #0 500L").starts_with("OK bat #0 need 500L, ordered 500L")
-    expect send("LEAVE tuya #0") == "OK tuya #0 not in line"
-
-    send_orders(["LEAVE bat #1", "HERD bat #12 1 cow"])
-    expect send("LEAVE bat #2") == older_than_herd
-  })
-}
-
 test "a herd that's offered water beside a booking gets all of it that night" {
   with_server(at: after_dusk, () => {
     send_orders(["BOOK bat #1 300 sheep in 20h"])
@@ -850,22 +636,6 @@ test "a finishing time allows for a small herd going first if a herd ahead order
   })
 }
 
-test "a herd that would be forgotten before its turn is told when to order by" {
-  with_server(at: after_dusk, () => {
-    send_orders(["BOOK bat #1 2000 sheep"])
-    expect send("HERD tuya #1 100 sheep")
-      == "OK tuya #1 need 500L, ordered 0L, drunk 0L, no estimate until the well is measured, order before Tue 21:00"
-    wait_until("Tue 12:00")
-    progress = "need 500L, ordered 0L, drunk 0L, done about Thu 13:17 if all is ordered, order before Tue 21:00"
-    expect send("WHEN tuya") == "OK tuya {progress}"
-    expect send("HERD tuya #1 100 sheep") == "SEEN tuya #1 {progress}"
-    expect send("FILL tuya #2 100L")
-      == "OK tuya #2 need 500L, ordered 100L, drunk 0L, done about Thu 13:17 if all is ordered"
-    wait_until("Tue 21:00")
-    expect send("WHEN tuya").starts_with("OK tuya need 500L, ordered 100L")
-  })
-}
-
 // These two are why README.md puts no bound on how far off a finishing time can be.
 test "another herd's order can leave a herd with nothing at its finishing time" {
   with_server(speed: 60, at: after_dusk, () => {
@@ -889,61 +659,6 @@ test "mixed weather alone can leave a herd over 700 L short at its finishing tim
     expect send("WHEN bat").ends_with("done about Fri 17:26")
     wait_until("Fri 17:26", speed: 60)
     expect send("WHEN bat").contains("ordered 2000L, drunk 1277L")
-  })
-}
-
-test "a fill in the last minute keeps a herd's place, and a minute later the herd is forgotten" {
-  with_server(at: after_dusk, () => {
-    send_orders(["BOOK bat #1 2000 sheep", "HERD tuya #1 100 sheep", "HERD dorj #1 100 sheep"])
-    wait_until("Tue 20:59")
-    expect send("FILL tuya #2 1L").starts_with("OK tuya #2")
-    wait_until("Tue 21:00")
-    expect send("FILL dorj #2 1L") == "NO dorj #2 announce your herd first; use a new number next"
-    expect send("HERD dorj #1 100 sheep") == "SEEN dorj #1 not in line"
-    expect send("WHEN tuya")
-      == "OK tuya need 500L, ordered 1L, drunk 0L, done about Thu 13:17 if all is ordered"
-  })
-}
-
-test "a herd that has drunk its order is warned, and forgotten a day later, despite a power cut" {
-  with_server(at: after_dusk, () => {
-    send_orders(["HERD bat #1 2000 sheep", "FILL bat #2 300L"])
-    wait_until("Mon 21:09")
-    expect send("WHEN bat")
-      == "OK bat need 10000L, ordered 300L, drunk 270L, no estimate until the well is measured"
-    wait_until("Mon 21:10")
-    cut_power()
-    expect send("WHEN bat")
-      == "OK bat need 10000L, ordered 300L, drunk 300L, no estimate until the well is measured, order before Tue 21:09"
-    wait_until("Tue 21:08")
-    expect send("WHEN bat").starts_with("OK bat need 10000L, ordered 300L, drunk 300L")
-    wait_until("Tue 21:09")
-    expect send("WHEN bat") == "OK bat not in line"
-  })
-}
-
-test "after announcing with the largest number, a herder waits until his herd is forgotten" {
-  with_server(at: after_dusk, () => {
-    send_orders(["HERD bat #9223372036854775807 100 sheep"])
-    expect send("FILL bat #1 500L")
-      == "NO bat #1 that number is older than your herd; use a higher number next"
-    wait_until("Tue 21:00")
-    send_orders(["HERD bat #2 100 sheep"])
-    expect send("FILL bat #3 500L")
-      == "OK bat #3 need 500L, ordered 500L, drunk 0L, done about Tue 21:17"
-  })
-}
-
-test "a name is the same in either case, and a copy is known by its need and journey" {
-  with_server(at: after_dusk, () => {
-    send_orders(["BOOK bat #50 100 sheep in 3h"])
-    expect send("BOOK Bat #2 20 horses")
-      == "NO bat #2 your herd is already in line; use a new number next"
-    send_orders(["HERD tuya #1 100 sheep"])
-    expect send("FILL tuya #2 500L")
-      == "OK tuya #2 need 500L, ordered 500L, drunk 0L, done about Mon 21:17"
-    expect send("BOOK BAT #50 125 goats in 180m")
-      == "SEEN bat #50 booked, need 500L, ordered 500L, drunk 0L, done about Tue 00:17"
   })
 }
 
