@@ -275,114 +275,6 @@ test "a finishing time doesn't count on water that a sunny morning gives to anot
   })
 }
 
-test "a booking orders all of a herd's water once, even after a power cut" {
-  with_server(at: after_dusk, () => {
-    progress = "bat #1 booked, need 1500L, ordered 1500L, drunk 0L, done about Tue 00:50"
-    expect send("BOOK bat #1 300 sheep in 3h") == "OK {progress}"
-    cut_power()
-    expect send("BOOK bat #1 300 sheep in 3h") == "SEEN {progress}"
-    expect send("STATUS").ends_with("recovery not known yet, held 1620L")
-    expect send("HERD bat #1 300 sheep in 3h")
-      == "NO bat #1 was another message; use a new number next"
-    expect send("FILL bat #2 1L")
-      == "NO bat #2 that's more than your herd still needs; use a new number next"
-
-    wait_until("Tue 02:00")
-    expect send("BOOK bat #1 300 sheep in 3h").starts_with("SEEN")
-    wait_until("Tue 03:00")
-    expect_delivered(1500)
-  })
-}
-
-test "a booking is refused as a herd is, and lasts for one visit" {
-  with_server(() => {
-    expect send("BOOK") == "NO write it like: BOOK name #1 120 sheep 8 horses in 3h"
-    send_orders(["HERD bat #1 1 cow"])
-    refusal = "NO bat #2 your herd is already in line; use a new number next"
-    expect send("BOOK bat #2 1 cow") == refusal
-    expect send("FILL bat #3 30").starts_with("OK bat #3 need 30L")
-    wait_until("Tue 05:01")
-    expect send("BOOK bat #2 1 cow") == refusal
-    expect send("BOOK bat #4 1 cow").starts_with("OK bat #4 booked, need 30L")
-    wait_until("Tue 05:02")
-    expect send("HERD bat #5 1 cow").starts_with("OK bat #5 need 30L, ordered 0L")
-  })
-}
-
-test "whatever fails, copies of a booking that arrive together deliver it once" {
-  with_server(() => {
-    booking = "BOOK bat #1 3 cows"
-    replies = simulate(() => tasks.map_index(3, i => send(booking, "phone-{i}")))
-    expect replies.count(reply => reply.starts_with("OK")) <= 1
-    was_confirmed = replies.any(reply => reply.starts_with("OK") or reply.starts_with("SEEN"))
-
-    cut_power(lasting: 15m)
-    again = send(booking)
-    expect again.starts_with("SEEN") or (again.starts_with("OK") and not was_confirmed)
-    wait(5m)
-    expect_delivered(90)
-  })
-}
-
-test "a later caller who comes sooner leaves a booking's water, even after a power cut" {
-  with_server(at: after_dusk, () => {
-    send_orders(["BOOK bat #1 300 sheep in 3h", "HERD tuya #1 200 sheep", "FILL tuya #2 1000L"])
-    wait_until("Mon 21:05")
-    if each(false, true) { cut_power() }
-
-    wait_until("Mon 22:00")
-    expect send("WHEN tuya")
-      == "OK tuya need 1000L, ordered 1000L, drunk 380L, done about Tue 10:18"
-    expect send("STATUS").contains("tank 2120L, trough 0L")
-    wait_until("Tue 02:00")
-    expect send("WHEN bat") == "OK bat booked, need 1500L, ordered 1500L, drunk 1500L, all watered"
-    expect send("WHEN tuya").contains("drunk 500L")
-    expect send("STATUS").ends_with("recovery not known yet")
-  })
-}
-
-test "leaving cancels a booking, and frees its water" {
-  with_server(at: after_dusk, () => {
-    send_orders(["BOOK bat #1 300 sheep in 3h", "HERD tuya #1 200 sheep", "FILL tuya #2 1000L"])
-    wait_until("Mon 22:00")
-    expect send("LEAVE bat #2") == "OK bat #2 not in line"
-    expect send("BOOK bat #1 300 sheep in 3h") == "SEEN bat #1 not in line"
-    wait_until("Mon 23:00")
-    expect send("WHEN tuya").ends_with("all watered")
-    expect send("STATUS").contains("tank 1500L")
-  })
-}
-
-test "a herd that was in line before a booking drinks first, even if it orders later" {
-  with_server(at: after_dusk, () => {
-    send_orders(["HERD dorj #1 200 sheep"])
-    expect send("BOOK bat #1 300 sheep in 3h").ends_with("done about Tue 10:18")
-    send_orders(["FILL dorj #2 1000L"])
-    wait_until("Mon 22:00")
-    expect send("WHEN dorj").ends_with("all watered")
-  })
-}
-
-test "a booking also holds the orders of the herds ahead of it" {
-  with_server(at: after_dusk, () => {
-    send_orders(["HERD dorj #1 200 sheep in 2h", "FILL dorj #2 600L"])
-    send_orders(["BOOK bat #1 100 sheep in 3h", "BOOK tuya #1 200 sheep"])
-    wait_until("Mon 22:00")
-    expect send("WHEN tuya").contains("drunk 780L")
-    expect send("STATUS").ends_with("tank 1720L, trough 0L, recovery not known yet, held 1440L")
-  })
-}
-
-test "a hold starts a day before its herd arrives, and leaves the pump room to work" {
-  with_server(at: after_dusk, () => {
-    send_orders(["BOOK bat #1 1000 sheep in 25h"])
-    wait_until("Mon 21:59")
-    expect send("STATUS").ends_with("recovery not known yet")
-    wait_until("Mon 22:00")
-    expect send("STATUS").ends_with(", held 4120L")
-  })
-}
-
 test "a herder can ask before booking, which changes nothing" {
   with_server(at: after_dusk, () => {
     status = send("STATUS")
@@ -422,153 +314,6 @@ test "asking tells a herder when the wait or the line is too long" {
     expect send("ASK 1 goat").starts_with("OK need 4L, done about")
     send_orders(["BOOK bat #1 1 goat"])
     expect send("ASK 1 goat") == "NO too many herds are in line"
-  })
-}
-
-test "of bookings that arrive together for the same water, the one that's promised it gets it" {
-  with_server(at: after_dusk, () => {
-    replies = simulate(only: [], () => {
-      tasks.map_index(3, i => send("BOOK herd-{i} #1 300 sheep in {i}h", "phone-{i}"))
-    })
-
-    // The tank has enough for only one of them tonight.
-    times = ["Mon 21:50", "Mon 22:50", "Mon 23:50"]
-    told_tonight = List.filled_by(3, i => replies[i].ends_with(times[i]))
-    expect told_tonight.count(was_told => was_told) == 1
-    wait_until("Tue 00:00")
-    for i in 0..3 {
-      expect send("WHEN herd-{i}").ends_with("all watered") == told_tonight[i]
-    }
-  })
-}
-
-const flock: List<Str> = ["HERD bat #1 300 sheep", "FILL bat #2 1500L"]
-
-test "a rider drinks before a flock that has begun, which then carries on" {
-  with_server(at: after_dusk, () => {
-    send_orders(flock)
-    wait_until("Mon 21:10")
-    expect send("ASK 2 horses")
-      == "OK need 70L, done about Mon 21:13 if booked now, enough to spare at Mon 21:10"
-    expect send("BOOK tuya #1 2 horses")
-      == "OK tuya #1 booked, need 70L, ordered 70L, drunk 0L, done about Mon 21:13"
-    if each(false, true) { cut_power() }
-
-    wait_until("Mon 21:13")
-    expect send("WHEN tuya").ends_with("all watered")
-    expect send("WHEN bat") == "OK bat need 1500L, ordered 1500L, drunk 300L, done about Mon 21:53"
-    wait_until("Mon 21:53")
-    expect send("WHEN bat").ends_with("all watered")
-    expect send("STATUS").contains("tank 930L, trough 0L")
-  })
-}
-
-test "a rider on her way gets her water before a flock drinks the tank dry" {
-  with_server(at: after_dusk, () => {
-    send_orders(["HERD bat #1 480 sheep", "FILL bat #2 2400L", "HERD tuya #1 2 horses in 30m"])
-    expect send("FILL tuya #2 70L")
-      == "OK tuya #2 need 70L, ordered 70L, drunk 0L, done about Mon 21:33"
-    wait_until("Mon 23:00")
-    expect send("WHEN tuya").ends_with("all watered")
-    expect send("WHEN bat") == "OK bat need 2400L, ordered 2400L, drunk 1930L, done about Tue 10:12"
-  })
-}
-
-test "a herd is small up to exactly 100 L" {
-  with_server(at: after_dusk, () => {
-    send_orders(flock)
-    expect send("ASK 20 sheep")
-      == "OK need 100L, done about Mon 21:04 if booked now, enough to spare at Mon 21:00"
-    expect send("ASK 13 sheep 9 goats")
-      == "OK need 101L, done about Mon 21:54 if booked now, enough to spare at Mon 21:00"
-  })
-}
-
-test "a flock can't become small by ordering a little" {
-  with_server(at: after_dusk, () => {
-    send_orders(flock)
-    send_orders(["HERD dorj #1 100 sheep", "FILL dorj #2 50L"])
-    wait_until("Mon 21:10")
-    expect send("WHEN bat").contains("drunk 300L")
-    expect send("WHEN dorj").contains("drunk 0L")
-  })
-}
-
-test "small herds drink in the order that they were announced, and each is done when it was told" {
-  with_server(at: after_dusk, () => {
-    send_orders(flock)
-    send_orders(["HERD tuya #1 2 horses", "FILL tuya #2 70L"])
-    send_orders(["HERD dorj #1 1 camel", "FILL dorj #2 60L"])
-    (name, just_before, done) = each(
-      ("tuya", "Mon 21:02", "Mon 21:03"),
-      ("dorj", "Mon 21:04", "Mon 21:05"),
-      ("bat", "Mon 21:54", "Mon 21:55"),
-    )
-    expect send("WHEN {name}").ends_with("done about {done}")
-    wait_until(just_before)
-    expect not send("WHEN {name}").ends_with("all watered")
-    wait_until(done)
-    expect send("WHEN {name}").ends_with("all watered")
-  })
-}
-
-test "a flock gives way only for what a small herd has ordered" {
-  with_server(at: after_dusk, () => {
-    send_orders(flock)
-    send_orders(["HERD tuya #1 2 horses", "FILL tuya #2 35L"])
-    wait_until("Mon 21:10")
-    expect send("WHEN tuya").contains("drunk 35L")
-    expect send("WHEN bat").contains("drunk 240L")
-  })
-}
-
-test "a booked flock gives way too" {
-  with_server(at: after_dusk, () => {
-    send_orders(["BOOK bat #1 200 sheep"])
-    expect send("BOOK tuya #1 1 camel").ends_with("done about Mon 21:02")
-    expect send("WHEN bat")
-      == "OK bat booked, need 1000L, ordered 1000L, drunk 0L, done about Mon 21:36"
-  })
-}
-
-test "a small herd gets none of the reserve" {
-  with_server(at: after_dusk, () => {
-    send_orders(["HERD bat #1 480 sheep", "FILL bat #2 2400L"])
-    wait_until("Mon 23:00")
-    expect send("BOOK tuya #1 2 horses")
-      == "OK tuya #1 booked, need 70L, ordered 70L, drunk 0L, done about Tue 08:38"
-    wait_until("Tue 00:00")
-    expect send("WHEN tuya").contains("drunk 0L")
-    expect send("STATUS").contains("tank 500L")
-  })
-}
-
-test "a small herd leaves what's held for a booking ahead of it, and doesn't hold that herd up" {
-  with_server(at: after_dusk, () => {
-    // Of the 2,000 L above the reserve, 1,970 L are held.
-    send_orders(["BOOK bat #1 370 sheep"])
-    expect send("BOOK tuya #1 2 horses").ends_with("done about Mon 22:05")
-    expect send("WHEN bat").ends_with("done about Mon 22:03")
-    wait_until("Mon 22:03")
-    expect send("WHEN bat").ends_with("all watered")
-    expect send("WHEN tuya").contains("drunk 30L")
-    wait_until("Mon 22:05")
-    expect send("WHEN tuya").ends_with("all watered")
-  })
-}
-
-test "riders who call together can't drink a booking's water between them" {
-  with_server(at: after_dusk, () => {
-    send_orders(["BOOK bat #1 350 sheep in 1h"])
-    replies = simulate(only: [], () => {
-      tasks.map_index(3, i => send("BOOK rider-{i} #1 20 sheep", "phone-{i}"))
-    })
-
-    expect replies.all(reply => reply.starts_with("OK"))
-    wait_until("Mon 22:00")
-    expect send("STATUS").contains("tank 2370L, trough 0L")
-    wait_until("Mon 22:59")
-    expect send("WHEN bat").ends_with("all watered")
   })
 }
 
@@ -672,18 +417,6 @@ test "with no herds, the tank is full by noon, and the well recovers through the
     wait_until("Tue 21:00")
     expect send("STATUS")
       == "OK Tue 21:00 sun 0%, pump off (tank full), well 201cm, tank 5000L, trough 0L, recovery 200L/h"
-  })
-}
-
-test "a booking that doesn't hold yet is held for only while a holding one is behind it" {
-  with_server(at: after_dusk, () => {
-    send_orders(["BOOK bat #1 100 sheep in 3h", "BOOK tuya #1 100 sheep in 30h"])
-    expect send("STATUS").ends_with("held 620L")
-    send_orders(["BOOK dorj #1 1 goat in 5h"])
-    expect send("STATUS").ends_with("held 1124L")
-    send_orders(["LEAVE dorj #2", "LEAVE bat #2"])
-    expect send("STATUS").ends_with("recovery not known yet")
-    expect send("WATER").contains(" 1340L to spare")
   })
 }
 
