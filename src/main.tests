@@ -119,7 +119,7 @@ test "a flood from one address is dropped until it eases" {
   })
 }
 
-test "replies to the longest names and numbers fit in a text message, for a herd that orders in one fill" {
+test "replies to the longest names and numbers fit in a text message, if all or nothing is ordered" {
   with_server(() => {
     name = "a".repeat(32)
     messages = [
