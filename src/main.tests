@@ -87,6 +87,18 @@ pub fn expect_delivered(liters: Int) {
 
 // ## Messages and replies
 
+test "the example in README.md gets the replies that it shows" {
+  with_server(() => {
+    expect send("WATER in 1h")
+      == "OK Tue 06:00 1960L to spare: 392 sheep or 490 goats or 65 cattle or 56 horses or 32 camels"
+    expect send("ASK 120 sheep 8 horses in 1h")
+      == "OK need 880L, done about Tue 06:30 if booked now, enough to spare at Tue 06:00"
+    progress = "bat #1 booked, need 880L, ordered 880L, drunk 0L, done about Tue 06:30"
+    expect send("BOOK bat #1 120 sheep 8 horses in 1h") == "OK {progress}"
+    expect send("BOOK bat #1 120 sheep 8 horses in 1h") == "SEEN {progress}"
+  })
+}
+
 test "a mistyped request gets help, and anything else gets no reply" {
   with_server(() => {
     help = send("HERD")
